@@ -1,5 +1,6 @@
 // A positive decimal number. It's kept exactly as it was typed, since a float would make 0.3048 m
 // and 1 ft differ.
+import json { Json }
 
 pub const max_digits = 15
 pub const max_exponent = 60
@@ -9,6 +10,7 @@ pub type Exponent = Int where -max_exponent <= it <= max_exponent
 
 // This stands for digits × 10^exponent.
 pub data Amount { digits: Digits, exponent: Exponent }
+pub Amount is Json
 
 pub type Misreading = not_a_number | not_positive | too_many_digits | too_small | too_large
 

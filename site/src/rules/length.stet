@@ -1,6 +1,7 @@
 // Units and exact lengths. Every length is a whole number of one tiny tick, so comparing two never
 // rounds, whichever units they were typed in.
 import big
+import json { Json }
 import ./amount { Amount, max_exponent }
 
 const meter: i128 = 1_000_000_000_000_000
@@ -25,6 +26,7 @@ pub table Unit      | label: Str           | symbol: Str   | femtometers: i128 {
 
 // A size as someone gives it, such as 2 feet.
 pub data Measure { amount: Amount, unit: Unit }
+pub Measure is Json
 
 // A tick is 10^-60 femtometers, which is the least that a Measure can say.
 pub type Length { pub readonly ticks: big.Integer }

@@ -1,0 +1,79 @@
+// Everything in the scene, from the smallest to the largest.
+import ./length { Length }
+import ./thing { Id, Thing, bottom, top }
+
+// Whether the step up from `lower` is small enough to leave no empty stretch.
+fn is_short_step(lower: Length, upper: Length) -> Bool {
+  claim result == (upper.value() <= 10 * lower.value())
+
+  upper.is_at_most(lower.tenfold())
+}
+
+pub type Ladder { pub readonly rungs: List<Thing> }
+  // The rungs are in order of their true sizes.
+  claim every i in 1..@rungs.size { @rungs[i - 1].length.value() <= @rungs[i].length.value() }
+  // No stretch of more than a power of ten is empty, between two rungs or at either end.
+  claim every i in 1..@rungs.size {
+    @rungs[i].length.value() <= 10 * @rungs[i - 1].length.value()
+  }
+  claim @rungs.size > 0
+  claim @rungs[0].length.value() <= 10 * bottom().value()
+  claim top().value() <= 10 * @rungs[@rungs.size - 1].length.value()
+
+// Returns none if the rungs are out of order, or leave a stretch empty.
+pub fn Ladder.of(take rungs: List<Thing>) -> Ladder? {
+  claim if result is some(ladder) { ladder.rungs == old rungs }
+
+  if not is_short_step(bottom(), (try rungs.first()).length) { return none }
+  if not is_short_step((try rungs.last()).length, top()) { return none }
+  for i in 1..rungs.size {
+    if not rungs[i - 1].length.is_at_most(rungs[i].length) { return none }
+    if not is_short_step(rungs[i - 1].length, rungs[i].length) { return none }
+  }
+
+  Ladder { rungs }
+}
+
+// A thing goes just below any that are the same size, so that even the largest addition has an
+// example above it to be compared with.
+pub fn Ladder.insert(edit self, take thing: Thing) {
+  claim is_permutation(@rungs, old @rungs + [old thing])
+
+  at = @rungs.find_where(rung => thing.length.is_at_most(rung.length)) else @rungs.size
+  @rungs.insert(at, thing)
+}
+
+// Takes out each example that isn't needed to fill a stretch. Those at the two ends stay.
+pub fn Ladder.drop_spare_examples(edit self) {
+  claim @additions() == old @additions()
+
+  var at = 1
+  while at + 1 < @rungs.size {
+    invariant @additions() == old @additions()
+
+    is_spare = is_short_step(@rungs[at - 1].length, @rungs[at + 1].length)
+    if is_spare and not @rungs[at].is_addition() {
+      proof removal_keeps_additions(@rungs, at)
+      @rungs.remove(at)
+    } else {
+      at += 1
+    }
+  }
+}
+
+proof fn removal_keeps_additions(rungs: [Thing], at: Size) {
+  require at < rungs.size, not rungs[at].is_addition()
+
+  spec rest = rungs[..at] + rungs[at + 1..]
+
+  claim rest.filter(rung => rung.is_addition()) == rungs.filter(rung => rung.is_addition())
+
+  filter_join(rungs[..at], rungs[at + 1..], rung => rung.is_addition())
+  filter_join(rungs[..at + 1], rungs[at + 1..], rung => rung.is_addition())
+}
+
+pub fn Ladder.additions(self) -> List<Thing> { @rungs.filter(rung => rung.is_addition()) }
+
+pub fn Ladder.rung_of(self, id: Id) -> Size? { @rungs.find_where(rung => rung.id == id) }
+
+pub fn Ladder.find(self, id: Id) -> read Thing? { @rungs.first_where(rung => rung.id == id) }

@@ -1,0 +1,45 @@
+// The things that stand on the ladder, and the sizes that it has room for.
+import json { Json }
+import ./length { Length, Measure, Unit }
+import ./shapes { Color, Shape }
+
+// The ladder runs from 10^-15 to 10^25 meters.
+pub const lowest_power = -15
+pub const highest_power = 25
+
+claim highest_power - lowest_power == 40
+
+pub fn bottom() -> Length { Unit.meter.length(power: lowest_power) }
+pub fn top() -> Length { Unit.meter.length(power: highest_power) }
+
+pub fn is_in_reach(length: Length) -> Bool {
+  bottom().is_at_most(length) and length.is_at_most(top())
+}
+
+pub const max_name_length = 40
+
+pub type Name = Text where not it.is_blank() and it.char_count() <= max_name_length
+
+// What a teacher types in.
+pub data Entry { name: Name, measure: Measure, shape: Shape, color: Color }
+  where is_in_reach(measure.length())
+
+pub Entry is Json
+
+pub type Id = example(Int) | addition(Int)
+
+pub type Thing {
+  pub readonly id: Id,
+  pub readonly entry: Entry,
+  pub readonly length: Length,
+  pub readonly fact: Text,
+}
+  claim @length.value() == @entry.measure.value()
+  claim is_in_reach(@length)
+
+pub fn Thing.new(id: Id, take entry: Entry, fact: Str = "") -> Thing {
+  length = entry.measure.length()
+  Thing { id, entry, length, fact }
+}
+
+pub fn Thing.is_addition(self) -> Bool { @id is :addition(_) }
