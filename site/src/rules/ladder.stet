@@ -43,6 +43,22 @@ pub fn Ladder.insert(edit self, take thing: Thing) {
   @rungs.insert(at, thing)
 }
 
+pub fn Ladder.insert_all(edit self, additions: [Thing]) {
+  require every thing in additions { thing.is_addition() }
+
+  claim is_permutation(@additions(), old @additions() + additions)
+
+  for at, thing in additions {
+    invariant is_permutation(@rungs, old @rungs + additions[..at])
+
+    @insert(thing)
+  }
+
+  proof permutation_filter(@rungs, old @rungs + additions, rung => rung.is_addition())
+  proof filter_join(old @rungs, additions, rung => rung.is_addition())
+  proof filter_all(additions, rung => rung.is_addition())
+}
+
 // Takes out each example that isn't needed to fill a stretch. Those at the two ends stay.
 pub fn Ladder.drop_spare_examples(edit self) {
   claim @additions() == old @additions()

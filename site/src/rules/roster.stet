@@ -1,0 +1,75 @@
+// The class's own entries, and how they join the examples on the ladder.
+import json { Json }
+import ./ladder { Ladder }
+import ./thing { Entry, Id, Thing }
+
+// A number is never given out twice, so a removed entry can be put back under its own.
+pub type Roster { pub readonly entries: Map<Int, Entry>, next_number: Int }
+  claim every number, _ in @entries { number < @next_number }
+
+pub Roster is Json
+
+pub fn Roster.new() -> Roster { Roster { entries: Map(), next_number: 1 } }
+
+pub fn Roster.add(edit self, entry: Entry) -> ignorable Int {
+  claim not (old @entries).has(result) and @entries.get(result) == entry
+  claim every other: Int {
+    other == result or @entries.get(other) == (old @entries).get(other)
+  }
+
+  @entries[@next_number] = entry
+  @next_number += 1
+  @next_number - 1
+}
+
+// Changes an entry, or brings back one that was removed.
+pub fn Roster.put(edit self, number: Int, entry: Entry) {
+  @entries[number] = entry
+  @next_number = max(@next_number, number + 1)
+}
+
+pub fn Roster.remove(edit self, number: Int) -> Entry? { @entries.swap_remove(number) }
+
+// How many of these things have this id.
+pub spec fn appearances(things: [Thing], id: Id) -> Int { things.count(thing => thing.id == id) }
+
+// Nests the entries among the examples. If `is_sparse`, examples only fill the empty stretches.
+pub fn Roster.nest(self, examples: Ladder, is_sparse: Bool) -> Ladder {
+  require examples.additions().is_empty()
+
+  // Each entry is on the ladder exactly once, and just as it was typed.
+  claim every number: Int {
+    appearances(result.additions(), :addition(number)) == if @entries.has(number) { 1 } else { 0 }
+  }
+
+  claim every thing in result.additions() {
+    thing.id is :addition(number) and @entries.get(number) == thing.entry
+  }
+
+  var ladder = examples
+  ladder.insert_all(@things())
+  if is_sparse { ladder.drop_spare_examples() }
+  ladder
+}
+
+fn Roster.things(self) -> List<Thing> {
+  claim every number: Int {
+    appearances(result, :addition(number)) == if @entries.has(number) { 1 } else { 0 }
+  }
+
+  claim every thing in result {
+    thing.id is :addition(number) and @entries.get(number) == thing.entry
+  }
+
+  var things = List<Thing>()
+  for number, entry in @entries {
+    invariant every other: Int {
+      appearances(things, :addition(other))
+        == if @entries.has(other) and not _rest.has(other) { 1 } else { 0 }
+    }
+
+    things.push(Thing(:addition(number), entry))
+  }
+
+  things
+}
