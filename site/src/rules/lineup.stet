@@ -1,0 +1,67 @@
+// Where things stand. The scene is one line of ground, measured in meters, with the smallest thing
+// at its left end. Each thing is about as far from that end as it's large, so a float places a
+// proton as finely as it does a galaxy.
+import ./thing { Thing }
+
+// The gap after a thing, as a share of its size.
+const gap = 0.35
+
+pub type Meters = F64 where 1e-15 <= it <= 1e25
+
+// `size` is the longest side.
+pub data Place { left: F64, width: F64, height: F64, size: Meters }
+
+pub fn Place.right(self) -> F64 { @left + @width }
+
+pub fn line_up(things: [Thing]) -> List<Place> {
+  claim result.size == things.size
+  claim every i in 0..things.size { result[i].size == things[i].length.meters() }
+
+  // No two things overlap, however alike their sizes are.
+  claim every later in 0..result.size {
+    every earlier in 0..later { result[earlier].right() <= result[later].left }
+  }
+
+  var places = List<Place>(), left = 0.0
+  for thing in things {
+    invariant left >= 0.0 and every place in places { place.right() <= left }
+
+    place = place_at(left, thing)
+    left = place.right() + gap * place.size
+    places.push(place)
+  }
+
+  places
+}
+
+fn place_at(left: F64, thing: Thing) -> Place {
+  size: Meters = thing.length.meters()
+  shape = thing.entry.shape
+  Place {
+    left,
+    width: size * F64(shape.width) / 100.0,
+    height: size * F64(shape.height) / 100.0,
+    size,
+  }
+}
+
+// The power of ten of the size at a position, where 2.5 is halfway from the third place to the
+// fourth.
+pub fn power_at(places: [Place], position: F64) -> F64 {
+  (lower, upper, share) = between(places.size, position)
+  places[lower].size.log10() * (1.0 - share) + places[upper].size.log10() * share
+}
+
+// The position at which things are 10^power meters, or else the nearer end.
+pub fn position_of(places: [Place], power: F64) -> F64 {
+  upper = places.find_where(place => place.size.log10() >= power) else return F64(places.size - 1)
+  if upper == 0 { return 0.0 }
+  (low, high) = (places[upper - 1].size.log10(), places[upper].size.log10())
+  F64(upper - 1) + (power - low) / (high - low)
+}
+
+// The two indexes that a position lies between, and how far it is from the first to the second.
+pub fn between(count: Size, position: F64) -> (Int, Int, F64) {
+  lower = position.floor().to_int_clamped(low: 0, high: count - 1)
+  (lower, min(lower + 1, count - 1), (position - F64(lower)).clamp(0.0, 1.0))
+}
