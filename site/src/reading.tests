@@ -1,0 +1,25 @@
+// Helpers that read the scene back from what the page has drawn.
+import test_tabs { BrowserTab, css, open_blank_tab }
+
+// Opens the page with its animations off, so that every move ends at once.
+pub fn open_still(address: Str = "/", browser: Str = "tab") -> BrowserTab {
+  tab = open_blank_tab(browser: browser)
+  tab.set_reduced_motion(true)
+  tab.visit(address)
+  tab
+}
+
+pub data Drawn { left: F64, top: F64, size: F64 }
+
+pub fn figure(name: Str) -> Text { css(".thing[data-name=\"{name}\"]") }
+
+pub fn drawn(tab: BrowserTab, name: Str) -> Drawn {
+  transform = tab.attribute(figure(name), "transform") else panic("it has no transform")
+  spaced = transform.replace("(", " ").replace(")", " ")
+  numbers = spaced.words().list().filter_map(word => word.to_float())
+  Drawn { left: numbers[0], top: numbers[1], size: 100.0 * numbers[2] }
+}
+
+pub fn drawn_ratio(tab: BrowserTab, name: Str, other: Str) -> F64 {
+  drawn(tab, name).size / drawn(tab, other).size
+}

@@ -1,0 +1,17 @@
+// The class's entries, which are saved in the browser, and the ladder that they make.
+import storage
+import ../rules/examples { bare_ladder, entry }
+import ../rules/roster { Roster }
+
+live saved = storage.slot("roster", first_roster())
+
+pub live ladder = @saved.value.nest(bare_ladder(), false)
+
+// A first visit has three entries already, to show what the page is for.
+fn first_roster() -> Roster {
+  var roster = Roster()
+  roster.add(entry("A poodle", "60", :centimeter, :dog, :white))
+  roster.add(entry("Our school", "75", :meter, :school, :red))
+  roster.add(entry("A grain of sand", "0.5", :millimeter, :grain, :tan))
+  roster
+}

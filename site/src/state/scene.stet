@@ -1,0 +1,60 @@
+// Where the camera is, and what it sees.
+import ../rules/camera { Bounds, Viewport, along, close_up }
+import ../rules/glide { Glide, Pace }
+import ../rules/lineup { line_up, position_of, power_at }
+import ./classroom
+
+// Anything smaller than this many pixels can't be seen, and a browser can't draw anything larger.
+const least_drawn = 0.3
+const most_drawn = 100_000.0
+
+pub var viewport = Viewport { width: 960.0, height: 576.0 }
+
+// The camera's position, in rungs from the bottom. It starts at about the size of a pet.
+var climb = Glide(position_of(line_up(classroom.ladder.rungs), -0.2).round())
+
+pub live things = classroom.ladder.rungs
+live places = line_up(@things)
+live close_ups = @places.map(place => close_up(place, @viewport))
+live last_position = F64(@things.size - 1)
+
+pub live lens = along(@close_ups, @climb.value)
+pub live power = power_at(@places, @climb.value)
+
+// Where each of `things` is on the screen.
+pub live bounds = @places.map(place => @lens.project(place, @viewport))
+
+pub fn is_in_view(box: Bounds) -> Bool {
+  least_drawn <= box.size <= most_drawn and box.right >= 0.0 and box.left <= @viewport.width
+}
+
+pub fn resize(width: F64, height: F64) {
+  if width >= 100.0 and height >= 100.0 { @viewport = Viewport { width, height } }
+}
+
+fn glide_to(position: F64, pace: Pace) {
+  @climb = aimed(@climb, position.clamp(0.0, @last_position), pace)
+}
+
+// Someone who has asked for less motion arrives at once.
+fn aimed(glide: Glide, goal: F64, pace: Pace) -> Glide {
+  if Window.matches_media("(prefers-reduced-motion: reduce)") { return Glide(goal) }
+  Glide { ..glide, goal, pace }
+}
+
+pub fn move_by(rungs: F64) {
+  // Turns of the wheel add up, but the first one calls off a longer trip.
+  from = if @climb.pace == :quick { @climb.goal } else { @climb.value }
+  glide_to(from + rungs, :quick)
+}
+
+task animate {
+  run while @climb.is_moving()
+
+  var last_frame = await Window.next_frame()
+  loop {
+    now = await Window.next_frame()
+    @climb.advance(min(now - last_frame, 250.0) / 1000.0)
+    last_frame = now
+  }
+}

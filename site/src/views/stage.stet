@@ -1,0 +1,45 @@
+// The scene itself.
+import page
+import extra/gestures
+import ../art/figures { Figure }
+import ../state/scene
+
+pub view Stage() {
+  var pointers = gestures.Pointers.new()
+
+  task measure {
+    await page.watch_rect("#stage", found => if found is some(rect) {
+      scene.resize(rect.width, rect.height)
+    })
+  }
+
+  <svg
+    id="stage"
+    role="img"
+    aria-label="The scene"
+    on.pointerdown={if event.button == 0 { @pointers.press(event) }}
+    on.pointermove={if @pointers.move(event) is some(motion) { follow(motion) }}
+    on.pointerup={@pointers.lift(event)}
+    on.pointercancel={@pointers.cancel(event)}
+    on.wheel.prevent={follow(gestures.wheel(event, always_zooms: true))}
+  >
+    <rect class="ground" y={scene.viewport.ground()} width="100%" height="100%"/>
+    for i, thing in scene.things key thing.id {
+      box = scene.bounds[i]
+      if scene.is_in_view(box) {
+        <Figure
+          class="thing"
+          data-name={thing.entry.name}
+          shape={thing.entry.shape}
+          paint={thing.entry.color}
+          transform="translate({box.left} {box.top}) scale({box.size / 100.0})"
+        />
+      }
+    }
+  </svg>
+}
+
+// Zooming out and dragging to the left both climb the ladder.
+fn follow(motion: gestures.Motion) {
+  scene.move_by(-motion.scale.ln() - 3.0 * motion.dx / scene.viewport.width)
+}
