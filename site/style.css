@@ -13,3 +13,12 @@
 
 /* These are the pens that the drawings in art/ share. */
 .art { fill: currentColor; stroke-linecap: round; stroke-linejoin: round }
+.art .shade { fill: #140c2e; opacity: 0.22 }
+.art .shine { fill: white; opacity: 0.4 }
+.art .ink { fill: #23243d }
+.art .glass { fill: #d5efff }
+.art .leaf { fill: #3f9e5c }
+.art .wood { fill: #7d5438 }
+.art .line { fill: none; stroke: currentColor }
+.art .ink-line { fill: none; stroke: #23243d }
+.art .pale-line { fill: none; stroke: white }
