@@ -17,6 +17,7 @@
 .art .shine { fill: white; opacity: 0.4 }
 .art .ink { fill: #23243d }
 .art .glass { fill: #d5efff }
+.art .neutral { fill: #dfe3f0 }
 .art .leaf { fill: #3f9e5c }
 .art .wood { fill: #7d5438 }
 .art .line { fill: none; stroke: currentColor }

@@ -2,7 +2,9 @@
 // wherever it's needed. Its main parts take the current color.
 import ../rules/shapes { Color, Shape }
 import ./everyday
+import ./landmarks
 import ./living
+import ./tiny
 import ./parts { Gradients, Sphere }
 
 pub view Figure(shape: Shape, paint: Color, ...g) {
@@ -41,6 +43,30 @@ view Drawing(shape: Shape) {
     :whale => <living.Whale/>
     :flower => <living.Flower/>
     :tree => <living.Tree/>
+    :car => <landmarks.Car/>
+    :bus => <landmarks.Bus/>
+    :house => <landmarks.House/>
+    :school => <landmarks.School/>
+    :tower => <landmarks.Tower/>
+    :rocket => <landmarks.Rocket/>
+    :eiffel_tower => <landmarks.EiffelTower/>
+    :bridge => <landmarks.Bridge/>
+    :mountain => <landmarks.Mountain/>
+    :island => <landmarks.Island/>
+    :proton => <tiny.Proton/>
+    :nucleus => <tiny.Nucleus/>
+    :wave => <tiny.Wave/>
+    :atom => <tiny.Atom/>
+    :water => <tiny.Water/>
+    :buckyball => <tiny.Buckyball/>
+    :dna => <tiny.Dna/>
+    :antibody => <tiny.Antibody/>
+    :virus => <tiny.Virus/>
+    :phage => <tiny.Phage/>
+    :bacterium => <tiny.Bacterium/>
+    :blood_cell => <tiny.BloodCell/>
+    :cell => <tiny.Cell/>
+    :tardigrade => <tiny.Tardigrade/>
     else => <rect width={shape.width} height={shape.height} rx="4"/>
   }
 }
