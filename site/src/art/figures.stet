@@ -4,6 +4,7 @@ import ../rules/shapes { Color, Shape }
 import ./everyday
 import ./landmarks
 import ./living
+import ./space
 import ./tiny
 import ./parts { Gradients, Sphere }
 
@@ -67,6 +68,20 @@ view Drawing(shape: Shape) {
     :blood_cell => <tiny.BloodCell/>
     :cell => <tiny.Cell/>
     :tardigrade => <tiny.Tardigrade/>
-    else => <rect width={shape.width} height={shape.height} rx="4"/>
+    :hurricane => <space.Hurricane/>
+    :moon => <space.Moon/>
+    :earth => <space.Earth/>
+    :planet => <space.Planet/>
+    :saturn => <space.Saturn/>
+    :star => <space.Star/>
+    :orbit => <space.Orbit/>
+    :long_orbit => <space.LongOrbit/>
+    :bubble => <space.Bubble/>
+    :beam => <space.Beam/>
+    :nebula => <space.Nebula/>
+    :cluster => <space.Cluster/>
+    :galaxy => <space.Galaxy/>
+    :galaxies => <space.Galaxies/>
+    :web => <space.Web/>
   }
 }
