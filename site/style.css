@@ -5,10 +5,20 @@
 :root {
   --gold: #ffc94d;
   --ground: #10142a;
+  --panel: #171c38;
+  --edge: #ffffff1f;
+  --radius: 10px;
+  --font-heading: "Iowan Old Style", "Palatino Linotype", Palatino, Georgia, serif;
 }
 
-.app { display: grid; height: 100dvh }
-.app > main { display: grid; min-width: 0; min-height: 0 }
+.app {
+  display: grid;
+  grid-template: "top" auto "main" 1fr;
+  height: 100dvh;
+  background: var(--panel);
+}
+
+.app > main { grid-area: main; display: grid; min-width: 0; min-height: 0 }
 .theater { position: relative; overflow: hidden }
 
 /* These are the pens that the drawings in art/ share. */

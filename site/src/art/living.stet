@@ -27,7 +27,10 @@ pub view Dog() {
   for i, (x, y, radius) in poodle_puffs key i { <circle cx={x} cy={y} r={radius}/> }
   <ellipse cx="70" cy="26" rx="7" ry="11"/>
   <ellipse class="shade" cx="70" cy="26" rx="7" ry="11"/>
-  <path class="shade" d="M44 54a18 18 0 0 0 34-1q-15 13-34 1zM14 52a12 12 0 0 0 22 1q-11 7-22-1z"/>
+  <path
+    class="shade"
+    d="M44.4 54a18 18 0 0 0 33.2 0Q61 67 44.4 54zM14.1 52a12 12 0 0 0 21.8 0Q25 60 14.1 52z"
+  />
   <circle class="ink" cx="83" cy="19.5" r="1.6"/>
   <circle class="ink" cx="97.5" cy="22.5" r="2.5"/>
   <path d="M74 9l-7-5v9zM74 9l7-5v9z" fill="#f0628f"/>

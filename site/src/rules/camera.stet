@@ -55,7 +55,7 @@ pub proof fn places_stay_apart(camera: Camera, viewport: Viewport, a: Place, b: 
 
 // Shows one thing, with room for its neighbors.
 pub fn close_up(place: Place, viewport: Viewport) -> Camera {
-  pixels = min(0.3 * viewport.width, 0.48 * viewport.ground())
+  pixels = min(0.3 * viewport.width, 0.42 * viewport.ground())
   Camera { center: place.left + place.width / 2.0, pixels_per_meter: pixels / place.size }
 }
 

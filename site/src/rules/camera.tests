@@ -7,7 +7,7 @@ const screen = Viewport { width: 1000.0, height: 576.0 }
 test "a close-up of any rung has it in the middle, at the same size" {
   for place in line_up(bare_ladder().rungs) {
     bounds = close_up(place, screen).project(place, screen)
-    expect bounds.middle().is_near(500.0, 1e-6) and bounds.size.is_near(240.0, 1e-6)
+    expect bounds.middle().is_near(500.0, 1e-6) and bounds.size.is_near(210.0, 1e-6)
   }
 }
 
@@ -17,7 +17,7 @@ test "the view never jumps as it passes a rung" {
   for i, place in places {
     for nudge in [-1e-6, 1e-6] {
       bounds = along(shots, F64(i) + nudge).project(place, screen)
-      expect bounds.middle().is_near(500.0, 0.01) and bounds.size.is_near(240.0, 0.01)
+      expect bounds.middle().is_near(500.0, 0.01) and bounds.size.is_near(210.0, 0.01)
     }
   }
 }
@@ -26,7 +26,7 @@ test "between things of one size, the view slides without zooming" {
   twin = Thing(:addition(1), entry("Twin", "1", :meter, :box, :red))
   places = line_up([twin, twin])
   halfway = along(places.map(place => close_up(place, screen)), 0.5)
-  expect halfway.center.is_near(1.175, 1e-9) and halfway.pixels_per_meter == 240.0
+  expect halfway.center.is_near(1.175, 1e-9) and halfway.pixels_per_meter == 210.0
   expect position_of(places, 0.0) == 0.0
 }
 

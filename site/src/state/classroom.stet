@@ -10,8 +10,8 @@ pub live ladder = @saved.value.nest(bare_ladder(), false)
 // A first visit has three entries already, to show what the page is for.
 fn first_roster() -> Roster {
   var roster = Roster()
-  roster.add(entry("A poodle", "60", :centimeter, :dog, :white))
-  roster.add(entry("Our school", "75", :meter, :school, :red))
+  roster.add(entry("A poodle", "75", :centimeter, :dog, :white))
+  roster.add(entry("Our school", "90", :meter, :school, :red))
   roster.add(entry("A grain of sand", "0.5", :millimeter, :grain, :tan))
   roster
 }

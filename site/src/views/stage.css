@@ -6,5 +6,3 @@
   touch-action: none;
   user-select: none;
 }
-
-.ground { fill: var(--ground) }

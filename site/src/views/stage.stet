@@ -3,6 +3,8 @@ import page
 import extra/gestures
 import ../art/figures { Figure }
 import ../state/scene
+import ./backdrop { Backdrop }
+import ./lettering { Labels, ScaleBar }
 
 pub view Stage() {
   var pointers = gestures.Pointers.new()
@@ -23,7 +25,7 @@ pub view Stage() {
     on.pointercancel={@pointers.cancel(event)}
     on.wheel.prevent={follow(gestures.wheel(event, always_zooms: true))}
   >
-    <rect class="ground" y={scene.viewport.ground()} width="100%" height="100%"/>
+    <Backdrop/>
     for i, thing in scene.things key thing.id {
       box = scene.bounds[i]
       if scene.is_in_view(box) {
@@ -36,6 +38,8 @@ pub view Stage() {
         />
       }
     }
+    <Labels/>
+    <ScaleBar/>
   </svg>
 }
 

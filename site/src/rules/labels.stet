@@ -1,0 +1,38 @@
+// Where the names go, in a single row along the ground.
+import ./camera { Bounds }
+
+// A thing gets its label once it's this many pixels across.
+const least_labeled = 7.0
+
+// `index` is that of the thing, and `anchor` is the point under it that the label is tied to.
+pub data Label { index: Int, left: F64, right: F64, anchor: F64, opacity: F64 }
+
+pub fn Label.middle(self) -> F64 { (@left + @right) / 2.0 }
+
+// Larger things choose first, and a label that finds its place taken moves to the left.
+pub fn place_labels(boxes: [Bounds], widths: [F64], screen_width: F64) -> List<Label> {
+  var labels = List<Label>(), free_until = F64.infinity()
+  for index, box in reverse boxes {
+    if box.left > screen_width or box.right < 0.0 or box.size < least_labeled { continue }
+
+    // The label of a thing that's coming into view slides in with its near edge.
+    width = widths[index]
+    anchor = min(box.middle(), max((box.left + screen_width) / 2.0, box.left + width / 2.0))
+    right = min(anchor + width / 2.0, free_until)
+    free_until = right - width
+    opacity = min(box.size / least_labeled - 1.0, 1.0)
+    labels.push(Label { index, left: free_until, right, anchor, opacity })
+  }
+
+  labels
+}
+
+test "labels make way for each other, and specks have none" {
+  boxes = [(380.0, 2.0), (400.0, 20.0), (430.0, 40.0), (600.0, 5000.0), (7000.0, 9000.0)].map(
+    ((left, size)) => Bounds { left, top: 0.0, right: left + size, size }
+  )
+
+  labels = place_labels(boxes, [100.0; 5], 1000.0)
+  expect labels.map(label => (label.index, label.middle(), label.anchor))
+    == [(3, 800.0, 800.0), (2, 450.0, 450.0), (1, 350.0, 410.0)]
+}

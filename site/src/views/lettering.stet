@@ -1,0 +1,62 @@
+// The words that are drawn in the scene.
+import ../rules/amount { Amount }
+import ../rules/labels { place_labels }
+import ../rules/length { Measure }
+import ../rules/thing { Thing }
+import ../state/scene
+import ../state/units
+
+// Text isn't measured, so this is a generous width for one letter, in pixels.
+const letter_width = 8.2
+
+data Wording { name: Text, size: Text }
+
+fn word(thing: Thing, most_letters: Int) -> Wording {
+  var name = ""
+  for letter in thing.entry.name.chars {
+    if name.char_count() == most_letters {
+      name.add("…")
+      break
+    }
+
+    name.push_char(letter)
+  }
+
+  Wording { name, size: units.text(thing.length) }
+}
+
+fn Wording.width(self) -> F64 {
+  letter_width * F64(max(@name.char_count(), @size.char_count()) + 2)
+}
+
+pub view Labels() {
+  live most_letters = if scene.viewport.width < 600.0 { 16 } else { 30 }
+  live wordings = scene.things.map(thing => word(thing, @most_letters))
+  live widths = @wordings.map(wording => wording.width())
+
+  <g transform="translate(0 {scene.viewport.ground()})">
+    for label in place_labels(scene.bounds, @widths, scene.viewport.width) key label.index {
+      <g class="label" class.ours={scene.things[label.index].is_addition()} opacity={label.opacity}>
+        <path d="M{label.anchor} 3v6L{label.middle()} 20v4"/>
+        <text class="name" x={label.middle()} y="41">{@wordings[label.index].name}</text>
+        <text class="size" x={label.middle()} y="59">{@wordings[label.index].size}</text>
+      </g>
+    }
+  </g>
+}
+
+// A bar of 1, 2 or 5 times a power of ten meters, whichever is the longest that fits.
+pub view ScaleBar() {
+  live room = 130.0 / scene.lens.pixels_per_meter
+  live exponent = @room.log10().floor().to_int_clamped()
+  live digits = [5, 2].first_where(it => F64.from_decimal(it, @exponent) <= @room) else 1
+  live length =
+    Measure { amount: Amount { digits: @digits, exponent: @exponent }, unit: :meter }.length()
+  live pixels = F64.from_decimal(@digits, @exponent) * scene.lens.pixels_per_meter
+
+  <g class="scale-bar" transform="translate({scene.viewport.width - 168.0} 14)">
+    <rect width="154" height="46" rx="10"/>
+    <text x="77" y="20">{units.text(@length)}</text>
+    <path d="M{77.0 - @pixels / 2.0} 29v6h{@pixels}v-6"/>
+  </g>
+}

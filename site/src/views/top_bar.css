@@ -1,0 +1,20 @@
+header {
+  grid-area: top;
+  display: flex;
+  flex-wrap: wrap;
+  align-items: center;
+  gap: 8px;
+  padding: 10px 16px;
+  border-bottom: 1px solid var(--edge);
+}
+
+h1 {
+  display: flex;
+  align-items: center;
+  gap: 10px;
+  margin: 0 auto 0 0;
+  font-size: 1.4rem;
+}
+
+h1 :global(svg) { color: var(--gold) }
+select { width: auto }

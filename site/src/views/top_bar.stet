@@ -1,0 +1,13 @@
+// The page's title, and the controls that apply to all of it.
+import icons { Icon }
+import ../rules/wording { System }
+import ../state/units
+
+pub view TopBar() {
+  <header>
+    <h1><Icon name={icons.orbit}/>"The Ladder of Sizes"</h1>
+    <select aria-label="Show sizes in" value={units.system} on.change={units.choose(value)}>
+      for system in System.all { <option value={system.name}>{system.label}</option> }
+    </select>
+  </header>
+}
