@@ -18,8 +18,40 @@
   background: var(--panel);
 }
 
-.app > main { grid-area: main; display: grid; min-width: 0; min-height: 0 }
-.theater { position: relative; overflow: hidden }
+.app > main {
+  grid-area: main;
+  position: relative;
+  display: flex;
+  flex-direction: column;
+  min-width: 0;
+  min-height: 0;
+}
+
+.theater { position: relative; flex: 1; min-height: 220px; overflow: hidden }
+
+/* The caption sits over the top left of the scene, above the small things, where there's only sky. */
+.caption {
+  position: absolute;
+  top: 14px;
+  left: 14px;
+  display: flex;
+  flex-direction: column;
+  gap: 10px;
+  width: min(21rem, 36%);
+  max-height: calc(100% - 180px);
+  padding: 16px 18px;
+  overflow: auto;
+  overflow-wrap: anywhere;
+  border: 1px solid var(--edge);
+  border-radius: 14px;
+  background: #10142ad9;
+}
+
+.caption > * { flex: none }
+.caption :is(h2, p) { margin: 0 }
+.caption h2 { font-size: 1.5rem; line-height: 1.15 }
+.caption .muted, .caption .measure { color: #c4cbe2 }
+.caption strong { color: var(--gold); font-size: 1.15em }
 
 /* These are the pens that the drawings in art/ share. */
 .art { fill: currentColor; stroke-linecap: round; stroke-linejoin: round }

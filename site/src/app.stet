@@ -1,14 +1,29 @@
 // The Ladder of Sizes: one scene, from a proton to the cosmic web, with a class's own things in it.
+import widgets/shortcuts
+import widgets/tooltips
 import ./art/figures { FigureLibrary }
+import ./state/commands
+import ./views/caption { Caption }
+import ./views/ruler { Ruler }
 import ./views/stage { Stage }
 import ./views/top_bar { TopBar }
 
 view Page() {
-  <div class="app dark">
+  var listener = shortcuts.Listener()
+
+  <div
+    class="app dark"
+    on.keydown={
+      if @listener.press(event, commands.available) is some(order) { commands.run(order) }
+    }
+  >
     <FigureLibrary/>
     <TopBar/>
     <main>
       <div class="theater"><Stage/></div>
+      <Caption/>
+      <Ruler/>
     </main>
+    <tooltips.Tooltips/>
   </div>
 }

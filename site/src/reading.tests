@@ -23,3 +23,5 @@ pub fn drawn(tab: BrowserTab, name: Str) -> Drawn {
 pub fn drawn_ratio(tab: BrowserTab, name: Str, other: Str) -> F64 {
   drawn(tab, name).size / drawn(tab, other).size
 }
+
+pub fn caption_title(tab: BrowserTab) -> Text { tab.texts(css(".caption h2")).join("") }

@@ -1,5 +1,6 @@
 import test_tabs { css, open_tab, wait }
-import ./reading { drawn, drawn_ratio, figure, open_still }
+import ./rules/examples { bare_ladder }
+import ./reading { caption_title, drawn, drawn_ratio, figure, open_still }
 
 with test_tabs
 
@@ -28,10 +29,11 @@ test "the wheel zooms out smoothly, and sizes stay true on the way" {
 test "other units change the labels, and move nothing" {
   tab = open_still()
   before = drawn(tab, "A poodle")
-  expect tab.texts(css(".label .name")) == ["A grown-up", "A poodle", "A soccer ball", "An apple"]
-  expect tab.texts(css(".label .size")) == ["1.7 m", "75 cm", "22 cm", "8 cm"]
+  expect tab.texts(css(".label .name"))
+    == ["A car", "A grown-up", "A poodle", "A soccer ball", "An apple"]
+  expect tab.texts(css(".label .size")) == ["4.5 m", "1.7 m", "75 cm", "22 cm", "8 cm"]
   tab.type("Show sizes in", "Feet and miles")
-  expect tab.texts(css(".label .size")) == ["5.58 ft", "2.46 ft", "8.66 in", "3.15 in"]
+  expect tab.texts(css(".label .size")) == ["14.8 ft", "5.58 ft", "2.46 ft", "8.66 in", "3.15 in"]
   expect drawn(tab, "A poodle") == before
   tab.reload()
   expect tab.texts(css(".label.ours .size")) == ["2.46 ft"]
@@ -42,4 +44,52 @@ test "the scale bar is as long as it says" {
   expect tab.texts(css(".scale-bar text")) == ["20 cm"]
   bar = tab.bounding_box(css(".scale-bar path"))
   expect bar.width.is_near(drawn(tab, "A poodle").size * 20.0 / 75.0, 0.1)
+}
+
+test "the buttons and the keys climb a rung at a time, and stop at the ends" {
+  tab = open_still()
+  tab.click("Larger")
+  expect caption_title(tab) == "A grown-up"
+  expect tab.texts(css(".measure")) == ["1.7 m tall"]
+  expect tab.texts(css(".span-count")) == ["It takes about 2.65 of these to span a car."]
+  tab.press("left")
+  tab.press("left")
+  expect caption_title(tab) == "A soccer ball"
+  tab.press("home")
+  tab.click("Smaller")
+  expect caption_title(tab) == "A proton"
+  tab.press("end")
+  tab.press("right")
+  expect caption_title(tab) == "A patch of the cosmic web"
+  expect tab.count(css(".span-count")) == 0
+}
+
+test "the ruler goes to a power of ten, and a click goes to a thing" {
+  tab = open_still()
+  tab.type("Power of ten, in meters", "7")
+  expect caption_title(tab) == "The Earth"
+  tab.click(figure("The Moon"))
+  expect caption_title(tab) == "The Moon"
+  expect tab.value("Power of ten, in meters") == "6.5"
+}
+
+test "each example is drawn as large as its size says, and clear of the one before" {
+  set_time_limit(120s)
+
+  tab = open_still()
+  tab.press("home")
+  examples = bare_ladder().rungs
+  for i in 1..examples.size {
+    (smaller, larger) = (examples[i - 1], examples[i])
+    while caption_title(tab) != larger.entry.name { tab.press("right") }
+    (small, large) = (drawn(tab, smaller.entry.name), drawn(tab, larger.entry.name))
+    expect (large.size / small.size).is_near(larger.length.meters() / smaller.length.meters(), 1e-9)
+    expect small.left + small.size * F64(smaller.entry.shape.width) / 100.0 < large.left
+
+    // A drawing is clipped to its room, so it can only be wrong by not filling that. Its bounding
+    // box leaves out the width of the pen, which is 11% of the antibody.
+    painted = tab.bounding_box(figure(larger.entry.name))
+    longest_side = if larger.entry.shape.is_tall() { painted.height } else { painted.width }
+    expect longest_side >= 0.88 * large.size
+  }
 }

@@ -9,7 +9,14 @@ import ./tiny
 import ./parts { Gradients, Sphere }
 
 pub view Figure(shape: Shape, paint: Color, ...g) {
-  <g ...><use href="#shape-{shape.name}" style.color={paint.css}/></g>
+  <g ...>
+    <use
+      href="#shape-{shape.name}"
+      width={shape.width}
+      height={shape.height}
+      style.color={paint.css}
+    />
+  </g>
 }
 
 // The page draws this once.
@@ -18,7 +25,8 @@ pub view FigureLibrary() {
     <defs>
       <Gradients/>
       for shape in Shape.all {
-        <g id="shape-{shape.name}" class="art"><Drawing shape={shape}/></g>
+        // A symbol is clipped, so no drawing can stray outside the room that it's given.
+        <symbol id="shape-{shape.name}" class="art"><Drawing shape={shape}/></symbol>
       }
     </defs>
   </svg>

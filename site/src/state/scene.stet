@@ -2,6 +2,7 @@
 import ../rules/camera { Bounds, Viewport, along, close_up }
 import ../rules/glide { Glide, Pace }
 import ../rules/lineup { line_up, position_of, power_at }
+import ../rules/thing { Id }
 import ./classroom
 
 // Anything smaller than this many pixels can't be seen, and a browser can't draw anything larger.
@@ -20,6 +21,7 @@ live last_position = F64(@things.size - 1)
 
 pub live lens = along(@close_ups, @climb.value)
 pub live power = power_at(@places, @climb.value)
+pub live nearest = @climb.value.round().to_int_clamped(low: 0, high: @things.size - 1)
 
 // Where each of `things` is on the screen.
 pub live bounds = @places.map(place => @lens.project(place, @viewport))
@@ -46,6 +48,27 @@ pub fn move_by(rungs: F64) {
   // Turns of the wheel add up, but the first one calls off a longer trip.
   from = if @climb.pace == :quick { @climb.goal } else { @climb.value }
   glide_to(from + rungs, :quick)
+}
+
+pub fn step(rungs: Int) { glide_to(@climb.goal.round() + F64(rungs), :brisk) }
+
+pub fn visit(id: Id) {
+  if @things.find_where(thing => thing.id == id) is some(rung) { glide_to(F64(rung), :brisk) }
+}
+
+pub fn jump_to_power(wanted: F64) { @climb = Glide(position_of(@places, wanted)) }
+
+// The thing that's drawn at this point. A small one can be picked from a little way off.
+pub fn thing_at(x: F64, y: F64) -> Id? {
+  near = List.filled_by(@things.size, i => (distance_to(i, x, y), i))
+  (distance, index) = try near.min_by(it => it.0)
+  if distance <= 10.0 { @things[index].id } else { none }
+}
+
+fn distance_to(index: Int, x: F64, y: F64) -> F64 {
+  box = @bounds[index]
+  if not is_in_view(box) or box.size < 3.0 { return F64.infinity() }
+  (x - x.clamp(box.left, box.right)).hypot(y - y.clamp(box.top, @viewport.ground()))
 }
 
 task animate {

@@ -21,7 +21,9 @@ pub view Stage() {
     aria-label="The scene"
     on.pointerdown={if event.button == 0 { @pointers.press(event) }}
     on.pointermove={if @pointers.move(event) is some(motion) { follow(motion) }}
-    on.pointerup={@pointers.lift(event)}
+    on.pointerup={
+      if @pointers.lift(event) and scene.thing_at(event.x, event.y) is some(id) { scene.visit(id) }
+    }
     on.pointercancel={@pointers.cancel(event)}
     on.wheel.prevent={follow(gestures.wheel(event, always_zooms: true))}
   >
