@@ -13,7 +13,7 @@
 
 .app {
   display: grid;
-  grid-template: "top" auto "main" 1fr;
+  grid-template: "top top" auto "side main" 1fr / 18.5rem 1fr;
   height: 100dvh;
   background: var(--panel);
 }
@@ -52,6 +52,9 @@
 .caption h2 { font-size: 1.5rem; line-height: 1.15 }
 .caption .muted, .caption .measure { color: #c4cbe2 }
 .caption strong { color: var(--gold); font-size: 1.15em }
+
+.thumbnail { flex: none; width: 42px; height: 42px; padding: 5px; border-radius: 9px; background: #35457c }
+.toasts { --toasts-inset: auto 1rem 5.5rem auto }
 
 /* These are the pens that the drawings in art/ share. */
 .art { fill: currentColor; stroke-linecap: round; stroke-linejoin: round }

@@ -1,10 +1,12 @@
 // The Ladder of Sizes: one scene, from a proton to the cosmic web, with a class's own things in it.
 import widgets/shortcuts
+import widgets/toasts
 import widgets/tooltips
 import ./art/figures { FigureLibrary }
 import ./state/commands
 import ./views/caption { Caption }
 import ./views/ruler { Ruler }
+import ./views/sidebar { Sidebar }
 import ./views/stage { Stage }
 import ./views/top_bar { TopBar }
 
@@ -24,6 +26,8 @@ view Page() {
       <Caption/>
       <Ruler/>
     </main>
+    <Sidebar/>
+    <toasts.ToastList/>
     <tooltips.Tooltips/>
   </div>
 }

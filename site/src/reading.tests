@@ -25,3 +25,5 @@ pub fn drawn_ratio(tab: BrowserTab, name: Str, other: Str) -> F64 {
 }
 
 pub fn caption_title(tab: BrowserTab) -> Text { tab.texts(css(".caption h2")).join("") }
+
+pub fn listed(tab: BrowserTab) -> List<Text> { tab.texts(css("aside li b")) }

@@ -19,6 +19,13 @@ pub view Figure(shape: Shape, paint: Color, ...g) {
   </g>
 }
 
+// An icon for a list or a button, which isn't to scale.
+pub view Thumbnail(shape: Shape, paint: Color) {
+  <svg class="thumbnail" viewBox="0 0 {shape.width} {shape.height}" aria-hidden="true">
+    <Figure shape={shape} paint={paint}/>
+  </svg>
+}
+
 // The page draws this once.
 pub view FigureLibrary() {
   <svg class="sr-only" aria-hidden="true">

@@ -92,4 +92,11 @@ pub fn Ladder.additions(self) -> List<Thing> { @rungs.filter(rung => rung.is_add
 
 pub fn Ladder.rung_of(self, id: Id) -> Size? { @rungs.find_where(rung => rung.id == id) }
 
+// The thing's own rung, or if it has none, the first that's at least as large.
+pub fn Ladder.rung_near(self, thing: Thing) -> Int {
+  @rung_of(thing.id)
+    else @rungs.find_where(rung => thing.length.is_at_most(rung.length))
+    else (@rungs.size - 1)
+}
+
 pub fn Ladder.find(self, id: Id) -> read Thing? { @rungs.first_where(rung => rung.id == id) }

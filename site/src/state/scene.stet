@@ -14,6 +14,9 @@ pub var viewport = Viewport { width: 960.0, height: 576.0 }
 // The camera's position, in rungs from the bottom. It starts at about the size of a pet.
 var climb = Glide(position_of(line_up(classroom.ladder.rungs), -0.2).round())
 
+// The ladder that `climb` counts rungs on.
+var climbed = classroom.ladder
+
 pub live things = classroom.ladder.rungs
 live places = line_up(@things)
 live close_ups = @places.map(place => close_up(place, @viewport))
@@ -53,6 +56,7 @@ pub fn move_by(rungs: F64) {
 pub fn step(rungs: Int) { glide_to(@climb.goal.round() + F64(rungs), :brisk) }
 
 pub fn visit(id: Id) {
+  keep_place()
   if @things.find_where(thing => thing.id == id) is some(rung) { glide_to(F64(rung), :brisk) }
 }
 
@@ -69,6 +73,23 @@ fn distance_to(index: Int, x: F64, y: F64) -> F64 {
   box = @bounds[index]
   if not is_in_view(box) or box.size < 3.0 { return F64.infinity() }
   (x - x.clamp(box.left, box.right)).hypot(y - y.clamp(box.top, @viewport.ground()))
+}
+
+// When rungs come or go, the camera stays with the thing that it was on, or else near its size.
+fn keep_place() {
+  rung = @climb.goal.round().to_int_clamped(low: 0, high: @climbed.rungs.size - 1)
+  watched = @climbed.rungs[rung]
+  shift = F64(classroom.ladder.rung_near(watched) - rung)
+  last = F64(classroom.ladder.rungs.size - 1)
+  @climb.value = (@climb.value + shift).clamp(0.0, last)
+  @climb.goal = (@climb.goal + shift).clamp(0.0, last)
+  @climbed = classroom.ladder
+}
+
+task follow_changes {
+  restart on classroom.ladder
+
+  keep_place()
 }
 
 task animate {

@@ -1,0 +1,37 @@
+import test_tabs { css }
+import ./reading { caption_title, listed, open_still }
+
+with test_tabs
+
+test "the lists are in order of size, in every system of units" {
+  tab = open_still()
+  expect listed(tab) == ["A grain of sand", "A poodle", "Our school"]
+  expect tab.texts(css("aside small")) == ["0.5 mm", "75 cm", "90 m"]
+  tab.type("Show sizes in", "Feet and miles")
+  expect tab.texts(css("aside small")) == ["0.0197 in (0.5 mm)", "2.46 ft (75 cm)", "295 ft (90 m)"]
+
+  tab.click("Whole ladder")
+  whole = listed(tab)
+  expect whole.size == 70 and whole[20..23] == ["A tardigrade", "A grain of sand", "A snowflake"]
+  tab.type("Show sizes in", "Powers of ten")
+  expect listed(tab) == whole
+  tab.click("Go to The Milky Way")
+  expect caption_title(tab) == "The Milky Way"
+}
+
+test "removing a smaller thing leaves the camera where it was, and can be undone" {
+  tab = open_still()
+  tab.click("Remove A grain of sand")
+  expect listed(tab) == ["A poodle", "Our school"] and caption_title(tab) == "A poodle"
+  tab.click("Undo")
+  expect listed(tab) == ["A grain of sand", "A poodle", "Our school"]
+  expect caption_title(tab) == "A poodle"
+}
+
+test "once everything is removed, it stays removed" {
+  tab = open_still()
+  for name in listed(tab) { tab.click("Remove {name}") }
+  expect caption_title(tab) == "A grown-up"
+  tab.reload()
+  expect listed(tab).is_empty() and tab.has_text(css("aside"), "Nothing yet")
+}

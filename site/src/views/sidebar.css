@@ -1,0 +1,34 @@
+aside {
+  grid-area: side;
+  display: flex;
+  flex-direction: column;
+  gap: 10px;
+  min-width: 0;
+  min-height: 0;
+  padding: 12px;
+  border-right: 1px solid var(--edge);
+}
+
+.listing { flex: 1; min-height: 0; margin: 0; padding: 2px; overflow: auto }
+ol { margin: 0; padding: 0; list-style: none; outline: none }
+
+li { display: flex; align-items: center; margin: 0; border-radius: 10px }
+li:hover { background: #ffffff0a }
+li.current { background: #ffffff17 }
+
+.visit {
+  flex: 1;
+  display: flex;
+  align-items: center;
+  justify-content: start;
+  gap: 10px;
+  min-width: 0;
+  padding: 7px;
+  text-align: start;
+  white-space: normal;
+  overflow-wrap: anywhere;
+}
+
+b { font-weight: 600 }
+.ours b { color: var(--gold) }
+small { display: block; color: #b4bdd8 }

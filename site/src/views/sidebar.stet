@@ -1,0 +1,74 @@
+// The lists of things: the class's own, or the whole ladder.
+import icons { Icon }
+import widgets/tabs
+import ../art/figures { Thumbnail }
+import ../rules/thing { Thing }
+import ../rules/wording { measure_text }
+import ../state/classroom
+import ../state/scene
+import ../state/units
+
+table Listing | label: Str {
+  ours        | "Our things"
+  everything  | "Whole ladder"
+}
+
+pub view Sidebar() {
+  var listing = Listing.ours
+  live listed = if @listing == :ours {
+    classroom.ladder.additions()
+  } else {
+    classroom.ladder.rungs
+  }
+
+  <aside>
+    <tabs.Tabs
+      id="listing"
+      aria-label="Lists"
+      items={Listing.all}
+      selected={@listing}
+      on.select={@listing = value}
+    >
+      view label(tab) { {tab.label} }
+    </tabs.Tabs>
+    <tabs.Panel id="listing" class="listing">
+      if @listed.is_empty() {
+        <p class="empty">
+          "Nothing yet. What does your class care about? A pet, the playground, a crumb?"
+        </p>
+      }
+      <ol tabindex="-1">
+        for thing in @listed key thing.id { <Row thing={thing}/> }
+      </ol>
+    </tabs.Panel>
+  </aside>
+}
+
+view Row(thing: Thing) {
+  live name = thing.entry.name
+  live size = units.text(thing.length)
+  live typed = measure_text(thing.entry.measure)
+
+  <li class.ours={thing.is_addition()} class.current={scene.things[scene.nearest].id == thing.id}>
+    <button class="plain visit" aria-label="Go to {@name}" on.click={scene.visit(thing.id)}>
+      <Thumbnail shape={thing.entry.shape} paint={thing.entry.color}/>
+      <span>
+        <b>{@name}</b>
+        <small>
+          {@size}
+          if thing.is_addition() and @typed != @size { " ({@typed})" }
+        </small>
+      </span>
+    </button>
+    if thing.id is :addition(number) {
+      <button
+        class="icon ghost small"
+        aria-label="Remove {@name}"
+        data-tip="Remove"
+        on.click={classroom.remove(number)}
+      >
+        <Icon name={icons.trash_2}/>
+      </button>
+    }
+  </li>
+}
