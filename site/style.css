@@ -18,6 +18,8 @@
   background: var(--panel);
 }
 
+.app :is(select, input:not([type]), input[type="text"]) { background-color: var(--ground) }
+
 .app > main {
   grid-area: main;
   position: relative;
@@ -54,6 +56,7 @@
 .caption strong { color: var(--gold); font-size: 1.15em }
 
 .thumbnail { flex: none; width: 42px; height: 42px; padding: 5px; border-radius: 9px; background: #35457c }
+dialog { width: min(38rem, 100% - 1rem); max-width: none; background: var(--panel) }
 .toasts { --toasts-inset: auto 1rem 5.5rem auto }
 
 /* These are the pens that the drawings in art/ share. */

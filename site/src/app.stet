@@ -5,6 +5,7 @@ import widgets/tooltips
 import ./art/figures { FigureLibrary }
 import ./state/commands
 import ./views/caption { Caption }
+import ./views/entry_form { EntryForm }
 import ./views/ruler { Ruler }
 import ./views/sidebar { Sidebar }
 import ./views/stage { Stage }
@@ -27,6 +28,7 @@ view Page() {
       <Ruler/>
     </main>
     <Sidebar/>
+    <EntryForm/>
     <toasts.ToastList/>
     <tooltips.Tooltips/>
   </div>

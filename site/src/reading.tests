@@ -27,3 +27,15 @@ pub fn drawn_ratio(tab: BrowserTab, name: Str, other: Str) -> F64 {
 pub fn caption_title(tab: BrowserTab) -> Text { tab.texts(css(".caption h2")).join("") }
 
 pub fn listed(tab: BrowserTab) -> List<Text> { tab.texts(css("aside li b")) }
+
+pub fn fill_in(tab: BrowserTab, name: Str, number: Str, unit: Str) {
+  tab.type("Name", name)
+  tab.type("Longest side", number)
+  tab.type("Unit", unit)
+}
+
+pub fn add(tab: BrowserTab, name: Str, number: Str, unit: Str) {
+  tab.click("Add a thing")
+  fill_in(tab, name, number, unit)
+  tab.click("Put it on the ladder")
+}

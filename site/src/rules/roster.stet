@@ -28,6 +28,12 @@ pub fn Roster.put(edit self, number: Int, entry: Entry) {
   @next_number = max(@next_number, number + 1)
 }
 
+pub fn Roster.save(edit self, number: Int?, entry: Entry) -> Int {
+  existing = number else return @add(entry)
+  @put(existing, entry)
+  existing
+}
+
 pub fn Roster.remove(edit self, number: Int) -> Entry? { @entries.swap_remove(number) }
 
 // How many of these things have this id.

@@ -2,12 +2,18 @@
 import storage
 import widgets/toasts
 import ../rules/examples { bare_ladder, entry }
+import ../rules/ladder { Ladder }
 import ../rules/roster { Roster }
+import ../rules/thing { Entry, Id }
 import ../rules/wording { mid_sentence }
 
 live saved = storage.slot("roster", first_roster())
 
-pub live ladder = @saved.value.nest(bare_ladder(), false)
+live built_in = bare_ladder()
+
+pub live ladder = ladder_for(@saved.value)
+
+fn ladder_for(entries: Roster) -> Ladder { entries.nest(@built_in, false) }
 
 // A first visit has three entries already, to show what the page is for.
 fn first_roster() -> Roster {
@@ -16,6 +22,18 @@ fn first_roster() -> Roster {
   roster.add(entry("Our school", "90", :meter, :school, :red))
   roster.add(entry("A grain of sand", "0.5", :millimeter, :grain, :tan))
   roster
+}
+
+// Saves the entry under its number, or else under a new one, and returns that.
+pub fn save(number: Int?, typed: Entry) -> Int {
+  @saved.change(roster => roster.save(number, typed))
+}
+
+// The ladder as it would be after that save, and the entry's id there.
+pub fn try_out(number: Int?, typed: Entry) -> (Ladder, Id) {
+  var trial = copy @saved.value
+  id = Id.addition(trial.save(number, typed))
+  (ladder_for(trial), id)
 }
 
 pub action remove(number: Int) {

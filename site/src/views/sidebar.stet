@@ -7,6 +7,7 @@ import ../rules/wording { measure_text }
 import ../state/classroom
 import ../state/scene
 import ../state/units
+import ./entry_form
 
 table Listing | label: Str {
   ours        | "Our things"
@@ -22,6 +23,9 @@ pub view Sidebar() {
   }
 
   <aside>
+    <button class="primary" on.click={entry_form.open_new()}>
+      <Icon name={icons.plus}/>"Add a thing"
+    </button>
     <tabs.Tabs
       id="listing"
       aria-label="Lists"
@@ -61,6 +65,14 @@ view Row(thing: Thing) {
       </span>
     </button>
     if thing.id is :addition(number) {
+      <button
+        class="icon ghost small"
+        aria-label="Change {@name}"
+        data-tip="Change"
+        on.click={entry_form.open_existing(number, thing.entry)}
+      >
+        <Icon name={icons.pencil}/>
+      </button>
       <button
         class="icon ghost small"
         aria-label="Remove {@name}"

@@ -1,0 +1,88 @@
+import test_tabs { css }
+import ./reading { add, caption_title, drawn, drawn_ratio, fill_in, listed, open_still }
+
+with test_tabs
+
+test "a new thing takes its place at true scale, and is there after a reload" {
+  tab = open_still()
+  tab.click("Add a thing")
+  fill_in(tab, "Our goldfish", "4", "inches")
+  expect tab.is_checked("fish")
+  expect tab.texts(css("figcaption")) == ["It will stand between an apple and a soccer ball."]
+  tab.click("Put it on the ladder")
+  expect caption_title(tab) == "Our goldfish"
+  expect drawn_ratio(tab, "Our goldfish", "An apple").is_near(10.16 / 8.0, 1e-6)
+  tab.reload()
+  expect listed(tab) == ["A grain of sand", "Our goldfish", "A poodle", "Our school"]
+  expect tab.texts(css("aside small"))[1] == "10.2 cm (4 in)"
+}
+
+test "things of one size, in different units, are drawn alike and apart" {
+  tab = open_still()
+  add(tab, "Yard", "1", "yards")
+  add(tab, "Feet", "3", "feet")
+  add(tab, "Metric", "91.44", "centimeters")
+  tab.click("Go to Feet")
+  row = ["Metric", "Feet", "Yard"].map(name => drawn(tab, name))
+  for i in 1..3 {
+    expect row[i].size == row[0].size and row[i - 1].left + row[i - 1].size < row[i].left
+  }
+}
+
+test "each mistake is explained, and adds nothing" {
+  tab = open_still()
+  tab.click("Add a thing")
+  tab.click("Put it on the ladder")
+  expect tab.texts(css("form .alert")) == ["Give it a name."]
+  for (number, words) in [
+    ("1,5", "plain number"), ("0", "more than zero"), ("93e9", "above"), ("1e-40", "below"),
+  ] {
+    fill_in(tab, "Thing", number, "light-years")
+    tab.click("Put it on the ladder")
+    expect tab.has_text(css("form .alert"), words)
+  }
+
+  tab.click("Cancel")
+  expect listed(tab).size == 3
+}
+
+test "a form that's closed by accident keeps what was typed, and Cancel clears it" {
+  tab = open_still()
+  tab.click("Add a thing")
+  tab.type("Name", "The old oak")
+  tab.press("escape")
+  tab.click("Add a thing")
+  expect tab.value("Name") == "The old oak"
+  tab.click("Cancel")
+  tab.click("Add a thing")
+  expect tab.value("Name") == ""
+}
+
+test "a change moves the thing, and doesn't leak into the next one that's added" {
+  tab = open_still()
+  tab.click("Change A poodle")
+  expect tab.value("Longest side") == "75"
+  expect tab.texts(css("figcaption")) == ["It will stand between a soccer ball and a grown-up."]
+  tab.type("Unit", "kilometers")
+  tab.click("cat")
+  tab.click("Save")
+  expect listed(tab) == ["A grain of sand", "Our school", "A poodle"]
+  expect caption_title(tab) == "A poodle"
+  expect tab.attribute(css(`[data-name="A poodle"] use`), "href") == "#shape-cat"
+
+  tab.click("Change A poodle")
+  tab.press("escape")
+  tab.click("Add a thing")
+  expect tab.value("Name") == ""
+}
+
+test "two tabs can work at once without losing each other's things" {
+  (first, second) = (open_still(), open_still())
+  first.click("Add a thing")
+  fill_in(first, "Ant", "4", "millimeters")
+  add(second, "Town", "3", "miles")
+  second.click("Remove A poodle")
+  first.click("Put it on the ladder")
+  expect listed(first) == ["A grain of sand", "Ant", "Our school", "Town"]
+  expect listed(second) == listed(first) and caption_title(second) == "Town"
+}

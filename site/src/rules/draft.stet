@@ -1,0 +1,102 @@
+// An entry while it's being typed.
+import unicode
+import ./amount { Amount }
+import ./length { Measure, Unit }
+import ./shapes { Color, Shape }
+import ./thing { Entry, Name, bottom, top }
+
+// Until a shape or a color is picked, it follows the name.
+pub data Draft {
+  name: Text = "",
+  number: Text = "",
+  unit: Unit = :centimeter,
+  picked_shape: Shape? = none,
+  picked_color: Color? = none,
+}
+
+pub table Problem | message: Str {
+  no_name         | "Give it a name."
+  long_name       | "Keep the name to 40 characters."
+  not_a_number    | "Type the size as a plain number, such as 0.5, 1,200 or 3e-9."
+  not_positive    | "The size has to be more than zero."
+  too_many_digits | "Round the size to 15 digits or fewer."
+  too_small       | "That's below the ladder, which starts at 1 femtometer, about half a proton."
+  too_large       | "That's above the ladder, which ends at 10²⁵ meters, about a billion light-years."
+}
+
+// A shape that the form offers, with its usual color and the words that suggest it.
+pub data Offer { key shape: Shape, color: Color, words: Text }
+
+pub const offers: List<Offer> = [
+  Offer { shape: :ball, color: :orange, words: "ball basketball marble pea coin orange balloon" },
+  Offer { shape: :box, color: :tan, words: "box cube block desk room classroom lunchbox" },
+  Offer { shape: :grain, color: :tan, words: "grain sand salt crumb rock stone pebble asteroid" },
+  Offer { shape: :pencil, color: :yellow, words: "pencil pen crayon ruler stick" },
+  Offer { shape: :book, color: :teal, words: "book notebook textbook dictionary" },
+  Offer { shape: :apple, color: :green, words: "apple fruit pumpkin tomato" },
+  Offer { shape: :person, color: :teal, words: "person teacher child student me mr mrs ms miss" },
+  Offer { shape: :dog, color: :tan, words: "dog puppy poodle" },
+  Offer { shape: :cat, color: :orange, words: "cat kitten tiger lion" },
+  Offer { shape: :bird, color: :red, words: "bird robin sparrow parrot chicken duck" },
+  Offer { shape: :fish, color: :orange, words: "fish goldfish shark" },
+  Offer { shape: :bug, color: :green, words: "bug ant beetle flea mite" },
+  Offer { shape: :flower, color: :yellow, words: "flower sunflower daisy plant" },
+  Offer { shape: :tree, color: :green, words: "tree oak maple redwood" },
+  Offer { shape: :car, color: :violet, words: "car taxi" },
+  Offer { shape: :bus, color: :yellow, words: "bus truck train" },
+  Offer { shape: :house, color: :red, words: "house home shed" },
+  Offer { shape: :school, color: :red, words: "school gym library hall museum" },
+  Offer { shape: :tower, color: :gray, words: "tower skyscraper building" },
+  Offer { shape: :mountain, color: :gray, words: "mountain mount hill volcano" },
+  Offer { shape: :island, color: :green, words: "island town city country park playground field" },
+  Offer { shape: :cell, color: :green, words: "cell amoeba germ" },
+  Offer { shape: :planet, color: :orange, words: "planet mercury venus mars uranus pluto" },
+  Offer { shape: :galaxy, color: :pink, words: "galaxy andromeda" },
+]
+
+// The last word that's known decides, so a "school bus" is a bus.
+pub fn Draft.shape(self) -> Shape {
+  words = @name.lower_ascii().replace(".", " ").replace(",", " ")
+  suggested = words.split(' ').list().filter_map(word => {
+    offers.first_where(offer => offer.words.split(' ').any(known => known == word))?.shape
+  })
+
+  @picked_shape else suggested.last() else :ball
+}
+
+pub fn Draft.color(self) -> Color {
+  @picked_color else offers.first_where(offer => offer.shape == @shape())?.color else :orange
+}
+
+pub fn Draft.of(entry: Entry) -> Draft {
+  Draft {
+    name: entry.name,
+    number: entry.measure.amount.as_typed(),
+    unit: entry.measure.unit,
+    picked_shape: entry.shape,
+    picked_color: entry.color,
+  }
+}
+
+pub fn Draft.measure(self) -> Measure {
+  amount = Amount.parse(@number) catch misreading { fail problem_for(misreading) }
+  measure = Measure { amount, unit: @unit }
+  if not bottom().is_at_most(measure.length()) { fail Problem.too_small }
+  if not measure.length().is_at_most(top()) { fail Problem.too_large }
+  measure
+}
+
+table problem_for(misreading: amount.Misreading) -> Problem {
+  :not_a_number    => :not_a_number
+  :not_positive    => :not_positive
+  :too_many_digits => :too_many_digits
+  :too_small       => :too_small
+  :too_large       => :too_large
+}
+
+pub fn Draft.entry(self) -> Entry {
+  trimmed = unicode.trim(@name)
+  if trimmed.is_empty() { fail Problem.no_name }
+  name = Name.of(trimmed) else fail Problem.long_name
+  Entry { name, measure: @measure(), shape: @shape(), color: @color() }
+}

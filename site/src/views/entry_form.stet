@@ -1,0 +1,123 @@
+// The dialog in which a thing is added or changed.
+import widgets/dialog
+import ../art/figures { Thumbnail }
+import ../rules/draft { Draft, Problem, offers }
+import ../rules/length { Unit }
+import ../rules/shapes { Color }
+import ../rules/thing { Entry }
+import ../state/classroom
+import ../state/scene
+import ./preview { Preview }
+
+var is_open = false
+var typed = Draft {}
+var has_tried = false
+
+// The number of the entry that's being changed, or none for a new one.
+var editing: Int? = none
+
+live problem = if @has_tried { problem_with(@typed) } else { none }
+
+fn problem_with(unchecked: Draft) -> Problem? {
+  _ = unchecked.entry() catch found { return found }
+  none
+}
+
+// A new entry that was left half typed is still there, since a stray click can close the dialog.
+pub fn open_new() {
+  if @editing is not none { @typed = Draft {} }
+  (@is_open, @has_tried, @editing) = (true, false, none)
+}
+
+pub fn open_existing(number: Int, entry: Entry) {
+  (@is_open, @has_tried, @editing, @typed) = (true, false, number, Draft.of(entry))
+}
+
+fn finish() { (@is_open, @typed) = (false, Draft {}) }
+
+fn submit() {
+  @has_tried = true
+  entry = @typed.entry() catch _ { return }
+  number = classroom.save(@editing, entry)
+  finish()
+  scene.visit(:addition(number))
+}
+
+pub view EntryForm() {
+  live title = if @editing is none { "Add a thing of your own" } else { "Change this thing" }
+
+  if @is_open {
+    <dialog.Dialog aria-label={@title} on.close={@is_open = false}>
+      <form on.submit={submit()}>
+        <h2>{@title}</h2>
+        <Fields/>
+        <Looks/>
+        if @problem is some(found) {
+          <p class="alert danger" role="alert">{found.message}</p>
+        } else {
+          <Preview typed={@typed} replaces={@editing}/>
+        }
+        <footer>
+          <button type="button" class="ghost" on.click={finish()}>"Cancel"</button>
+          <button class="primary">
+            if @editing is none { "Put it on the ladder" } else { "Save" }
+          </button>
+        </footer>
+      </form>
+    </dialog.Dialog>
+  }
+}
+
+view Fields() {
+  <div class="fields">
+    <label>
+      "Name"
+      <input
+        autofocus
+        autocomplete="off"
+        placeholder="Our class goldfish"
+        value={edit @typed.name}
+      />
+    </label>
+    <label>"Longest side" <input autocomplete="off" value={edit @typed.number}/></label>
+    <label>
+      "Unit"
+      <select value={edit @typed.unit}>
+        for unit in Unit.all { <option value={unit.name}>{unit.label}</option> }
+      </select>
+    </label>
+  </div>
+}
+
+view Looks() {
+  live shape = @typed.shape()
+  live color = @typed.color()
+
+  <div class="shapes" role="radiogroup" aria-label="Shape">
+    for offer in offers {
+      <label class="choice" title={offer.shape.name}>
+        <input
+          type="radio"
+          name="shape"
+          aria-label={offer.shape.name}
+          checked={offer.shape == @shape}
+          on.change={@typed.picked_shape = offer.shape}
+        />
+        <Thumbnail shape={offer.shape} paint={@typed.picked_color else offer.color}/>
+      </label>
+    }
+  </div>
+  <div class="colors" role="radiogroup" aria-label="Color">
+    for swatch in Color.all {
+      <label class="choice" style.background-color={swatch.css}>
+        <input
+          type="radio"
+          name="color"
+          aria-label={swatch.name}
+          checked={swatch == @color}
+          on.change={@typed.picked_color = swatch}
+        />
+      </label>
+    }
+  </div>
+}
