@@ -2,7 +2,7 @@
 import ./parts { Around }
 
 pub view Person() {
-  <path d="M7 52h20l-1 44h-7l-2-34-2 34H8z" fill="#35467e"/>
+  <path d="M7 52h20l-1 44h-7l-2-34-2 34H8z" fill="#232c55"/>
   <path class="ink" d="M8 95h7v5H4q0-4 4-5zM26 95h-7v5h11q0-4-4-5z"/>
   <g fill="#c98d62">
     <rect x="14.5" y="13" width="5" height="7"/>

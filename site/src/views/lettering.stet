@@ -54,7 +54,7 @@ pub view ScaleBar() {
     Measure { amount: Amount { digits: @digits, exponent: @exponent }, unit: :meter }.length()
   live pixels = F64.from_decimal(@digits, @exponent) * scene.lens.pixels_per_meter
 
-  <g class="scale-bar" transform="translate({scene.viewport.width - 168.0} 14)">
+  <g class="scale-bar" transform="translate({scene.viewport.width / 2.0 - 77.0} 14)">
     <rect width="154" height="46" rx="10"/>
     <text x="77" y="20">{units.text(@length)}</text>
     <path d="M{77.0 - @pixels / 2.0} 29v6h{@pixels}v-6"/>

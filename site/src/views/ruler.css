@@ -25,6 +25,7 @@ input {
   max-width: none;
   height: 48px;
   margin: 0;
+  overflow: visible;
   background: none;
   cursor: ew-resize;
 }
@@ -37,6 +38,7 @@ input::-webkit-slider-thumb {
   width: 10px;
   height: 28px;
   margin: 0;
+  border: 0;
   border-radius: 5px;
   background: white;
   box-shadow: 0 0 12px #fff8;
