@@ -5,11 +5,13 @@ import widgets/tooltips
 import ./art/figures { FigureLibrary }
 import ./state/commands
 import ./views/caption { Caption }
+import ./views/comparison { Comparison }
 import ./views/entry_form { EntryForm }
 import ./views/ruler { Ruler }
 import ./views/sidebar { Sidebar }
 import ./views/stage { Stage }
 import ./views/top_bar { TopBar }
+import ./state/scene
 
 view Page() {
   var listener = shortcuts.Listener()
@@ -24,7 +26,11 @@ view Page() {
     <TopBar/>
     <main>
       <div class="theater"><Stage/></div>
-      <Caption/>
+      if scene.is_comparing {
+        <Comparison part={scene.things[0]} whole={scene.things[1]}/>
+      } else {
+        <Caption/>
+      }
       <Ruler/>
     </main>
     <Sidebar/>

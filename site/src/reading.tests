@@ -39,3 +39,8 @@ pub fn add(tab: BrowserTab, name: Str, number: Str, unit: Str) {
   fill_in(tab, name, number, unit)
   tab.click("Put it on the ladder")
 }
+
+pub fn compare_with(tab: BrowserTab, search: Str) {
+  tab.type("Stand it beside", search)
+  tab.press("enter")
+}

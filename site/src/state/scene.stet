@@ -1,13 +1,13 @@
 // Where the camera is, and what it sees.
-import ../rules/camera { Bounds, Viewport, along, close_up }
+import ../rules/camera { Bounds, Viewport, along, close_up, wide_shot }
 import ../rules/glide { Glide, Pace }
 import ../rules/lineup { line_up, position_of, power_at }
 import ../rules/thing { Id }
 import ./classroom
 
 // Anything smaller than this many pixels can't be seen, and a browser can't draw anything larger.
-const least_drawn = 0.3
-const most_drawn = 100_000.0
+pub const least_drawn = 0.3
+pub const most_drawn = 100_000.0
 
 pub var viewport = Viewport { width: 960.0, height: 576.0 }
 
@@ -17,14 +17,27 @@ var climb = Glide(position_of(line_up(classroom.ladder.rungs), -0.2).round())
 // The ladder that `climb` counts rungs on.
 var climbed = classroom.ladder
 
-pub live things = classroom.ladder.rungs
+// While two things are compared, they have the scene to themselves. `spread` then takes the place of
+// `climb`, and runs from a close-up of the smaller to a view of both.
+var pair: List<Id> = []
+var spread = Glide(0.0)
+
+live compared = classroom.ladder.rungs.filter(thing => @pair.has(thing.id))
+pub live is_comparing = @compared.size == 2
+
+pub live things = if @is_comparing { @compared } else { classroom.ladder.rungs }
 live places = line_up(@things)
 live close_ups = @places.map(place => close_up(place, @viewport))
-live last_position = F64(@things.size - 1)
+live shots = if @is_comparing { [@close_ups[0], wide_shot(@places[0], @places[1], @viewport)] } else { @close_ups }
 
-pub live lens = along(@close_ups, @climb.value)
-pub live power = power_at(@places, @climb.value)
-pub live nearest = @climb.value.round().to_int_clamped(low: 0, high: @things.size - 1)
+// A comparison is a step long for each power of ten in it, so that it zooms at the usual rate.
+live steps_per_rung = if @is_comparing { max(1.0, (@places[1].size / @places[0].size).log10()) } else { 1.0 }
+live travel = if @is_comparing { @spread } else { @climb }
+live position = @travel.value / @steps_per_rung
+
+pub live lens = along(@shots, @position)
+pub live power = power_at(@places, @position)
+pub live nearest = @position.round().to_int_clamped(low: 0, high: @things.size - 1)
 
 // Where each of `things` is on the screen.
 pub live bounds = @places.map(place => @lens.project(place, @viewport))
@@ -37,8 +50,12 @@ pub fn resize(width: F64, height: F64) {
   if width >= 100.0 and height >= 100.0 { @viewport = Viewport { width, height } }
 }
 
-fn glide_to(position: F64, pace: Pace) {
-  @climb = aimed(@climb, position.clamp(0.0, @last_position), pace)
+fn set_travel(glide: Glide) {
+  if @is_comparing { @spread = glide } else { @climb = glide }
+}
+
+fn glide_to(rung: F64, pace: Pace) {
+  set_travel(aimed(@travel, rung.clamp(0.0, F64(@things.size - 1)) * @steps_per_rung, pace))
 }
 
 // Someone who has asked for less motion arrives at once.
@@ -47,20 +64,28 @@ fn aimed(glide: Glide, goal: F64, pace: Pace) -> Glide {
   Glide { ..glide, goal, pace }
 }
 
-pub fn move_by(rungs: F64) {
+pub fn move_by(steps: F64) {
   // Turns of the wheel add up, but the first one calls off a longer trip.
-  from = if @climb.pace == :quick { @climb.goal } else { @climb.value }
-  glide_to(from + rungs, :quick)
+  from = if @travel.pace == :quick { @travel.goal } else { @travel.value }
+  glide_to((from + steps) / @steps_per_rung, :quick)
 }
 
-pub fn step(rungs: Int) { glide_to(@climb.goal.round() + F64(rungs), :brisk) }
+pub fn step(rungs: Int) { glide_to((@travel.goal / @steps_per_rung).round() + F64(rungs), :brisk) }
+
+pub fn compare(one: Id, other: Id) {
+  (@pair, @spread) = ([one, other], Glide(0.0))
+  if @is_comparing { glide_to(1.0, :stately) }
+}
+
+pub fn stop_comparing() { @pair = [] }
 
 pub fn visit(id: Id) {
+  stop_comparing()
   keep_place()
   if @things.find_where(thing => thing.id == id) is some(rung) { glide_to(F64(rung), :brisk) }
 }
 
-pub fn jump_to_power(wanted: F64) { @climb = Glide(position_of(@places, wanted)) }
+pub fn jump_to_power(wanted: F64) { set_travel(Glide(position_of(@places, wanted) * @steps_per_rung)) }
 
 // The thing that's drawn at this point. A small one can be picked from a little way off.
 pub fn thing_at(x: F64, y: F64) -> Id? {
@@ -84,6 +109,7 @@ fn keep_place() {
   @climb.value = (@climb.value + shift).clamp(0.0, last)
   @climb.goal = (@climb.goal + shift).clamp(0.0, last)
   @climbed = classroom.ladder
+  if not @is_comparing { stop_comparing() }
 }
 
 task follow_changes {

@@ -1,4 +1,6 @@
 // The card that describes whatever the camera is nearest to.
+import text_search
+import widgets/combobox
 import ../rules/ratio { Ratio }
 import ../rules/thing { Thing }
 import ../rules/wording { count_text, mid_sentence }
@@ -14,7 +16,26 @@ pub view Caption() {
     if scene.things.get(scene.nearest + 1) is some(next) {
       <SpanCount part={@thing} whole={next}/>
     }
+    <Picker thing={@thing}/>
   </section>
+}
+
+view Picker(thing: Thing) {
+  var search = ""
+  live matches = scene.things.filter(other => other.id != thing.id and text_search.contains(other.entry.name, @search))
+
+  <combobox.Combobox
+    aria-label="Stand it beside"
+    placeholder="Stand it beside…"
+    mode={:auto_highlight}
+    no_options="Nothing on the ladder has that name."
+    text={@search}
+    options={@matches}
+    on.input={@search = value}
+    on.pick={scene.compare(thing.id, value.id)}
+  >
+    view row(other) { {other.entry.name} }
+  </combobox.Combobox>
 }
 
 pub view Heading(thing: Thing) {
@@ -28,7 +49,11 @@ pub view Heading(thing: Thing) {
 
 pub view SpanCount(part: Thing, whole: Thing) {
   <p class="span-count">
-    "It takes " <strong>{count_text(Ratio(whole.length, part.length))}</strong>
-    " of these to span {mid_sentence(whole.entry.name)}."
+    if part.length == whole.length {
+      "It's " <strong>"just the same size"</strong> " as {mid_sentence(whole.entry.name)}."
+    } else {
+      "It takes " <strong>{count_text(Ratio(whole.length, part.length))}</strong>
+      " of these to span {mid_sentence(whole.entry.name)}."
+    }
   </p>
 }

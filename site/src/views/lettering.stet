@@ -29,17 +29,24 @@ fn Wording.width(self) -> F64 {
   letter_width * F64(max(@name.char_count(), @size.char_count()) + 2)
 }
 
+// Why a thing of this many pixels has a label but no picture.
+fn excuse(pixels: F64) -> Text? {
+  if pixels < scene.least_drawn { return "too small to see" }
+  if pixels > scene.most_drawn { return "too large to fit" }
+  none
+}
+
 pub view Labels() {
   live most_letters = if scene.viewport.width < 600.0 { 16 } else { 30 }
   live wordings = scene.things.map(thing => word(thing, @most_letters))
   live widths = @wordings.map(wording => wording.width())
 
   <g transform="translate(0 {scene.viewport.ground()})">
-    for label in place_labels(scene.bounds, @widths, scene.viewport.width) key label.index {
+    for label in place_labels(scene.bounds, @widths, scene.viewport.width, labels_specks: scene.is_comparing) key label.index {
       <g class="label" class.ours={scene.things[label.index].is_addition()} opacity={label.opacity}>
         <path d="M{label.anchor} 3v6L{label.middle()} 20v4"/>
         <text class="name" x={label.middle()} y="41">{@wordings[label.index].name}</text>
-        <text class="size" x={label.middle()} y="59">{@wordings[label.index].size}</text>
+        <text class="size" x={label.middle()} y="59">{excuse(scene.bounds[label.index].size) else @wordings[label.index].size}</text>
       </g>
     }
   </g>

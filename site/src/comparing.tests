@@ -1,0 +1,48 @@
+import test_tabs { css }
+import ./reading { add, caption_title, compare_with, drawn_ratio, figure, open_still }
+
+with test_tabs
+
+test "two things stand side by side at true scale, and then go back" {
+  tab = open_still()
+  compare_with(tab, "whale")
+  expect tab.count(css(".thing")) == 2
+  expect drawn_ratio(tab, "A blue whale", "A poodle").is_near(40.0, 1e-6)
+  expect tab.texts(css(".span-count")) == ["It takes 40 of these to span a blue whale."]
+  expect tab.texts(css(".analogy")) == [
+    "If a poodle were the size of a pea, a blue whale would measure 40 cm. That's more than a soccer ball.",
+  ]
+
+  tab.click("Put them back")
+  expect caption_title(tab) == "A poodle" and tab.count(figure("A grown-up")) == 1
+}
+
+test "a thing that's too small to see isn't enlarged, but can be zoomed in on" {
+  tab = open_still()
+  tab.press("end")
+  compare_with(tab, "proton")
+  expect tab.texts(css(".span-count strong")) == ["about 5.88 × 10³⁹"]
+  expect tab.count(figure("A proton")) == 0
+  expect tab.texts(css(".label .size")) == ["1.06 billion light-years", "too small to see"]
+  tab.click("Smaller")
+  expect tab.count(figure("A proton")) == 1
+  expect tab.texts(css(".label .size")) == ["too large to fit", "1.7 fm"]
+  tab.press("escape")
+  expect caption_title(tab) == "A patch of the cosmic web"
+}
+
+test "things of one size are said to be so" {
+  tab = open_still()
+  add(tab, "Desk", "0.75", "meters")
+  compare_with(tab, "poodle")
+  expect tab.texts(css(".span-count")) == ["It's just the same size as a poodle."]
+}
+
+test "removing one of the two ends the comparison for good" {
+  tab = open_still()
+  compare_with(tab, "our school")
+  expect tab.is_visible("Put them back")
+  tab.click("Remove Our school")
+  tab.click("Undo")
+  expect not tab.is_visible("Put them back") and caption_title(tab) == "A poodle"
+}
