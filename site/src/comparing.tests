@@ -1,5 +1,5 @@
 import test_tabs { css }
-import ./reading { add, caption_title, compare_with, drawn_ratio, figure, open_still }
+import ./reading { add, caption_title, compare_with, drawn, drawn_ratio, figure, open_still }
 
 with test_tabs
 
@@ -45,4 +45,27 @@ test "removing one of the two ends the comparison for good" {
   tab.click("Remove Our school")
   tab.click("Undo")
   expect not tab.is_visible("Put them back") and caption_title(tab) == "A poodle"
+}
+
+test "the copies lie end to end, from one end of the larger thing to the other" {
+  (part, whole, count, is_tall) = each(
+    ("A poodle", "A car", 6, false),
+    ("A poodle", "A grown-up", 3, true),
+    ("A grown-up", "A school bus", 8, false),
+    ("A game die", "An apple", 5, true),
+  )
+
+  tab = open_still()
+  tab.click("Whole ladder")
+  tab.click("Go to {part}")
+  compare_with(tab, whole)
+  (small, large) = (drawn(tab, part), drawn(tab, whole))
+  stage = tab.bounding_box(css("#stage"))
+  copies = tab.bounding_boxes(css(".copy"))
+  expect copies.size == count
+  for i, box in copies {
+    (x, y) = (box.x + box.width / 2.0 - stage.x, box.y + box.height / 2.0 - stage.y)
+    along = if is_tall { large.top + large.size - y } else { x - large.left }
+    expect (along / small.size).is_near(F64(i) + 0.5, 0.05)
+  }
 }

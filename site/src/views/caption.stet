@@ -22,7 +22,11 @@ pub view Caption() {
 
 view Picker(thing: Thing) {
   var search = ""
-  live matches = scene.things.filter(other => other.id != thing.id and text_search.contains(other.entry.name, @search))
+
+  // The shortest name is the closest match, so that "car" finds a car before a carbon nucleus.
+  live matches = scene.things
+    .filter(other => other.id != thing.id and text_search.contains(other.entry.name, @search))
+    .sorted_by(other => if @search.is_empty() { 0 } else { other.entry.name.size })
 
   <combobox.Combobox
     aria-label="Stand it beside"

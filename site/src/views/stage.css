@@ -6,3 +6,7 @@
   touch-action: none;
   user-select: none;
 }
+
+/* A thing fades a little to let the copies that are laid along it stand out. */
+.thing { transition: opacity 0.4s }
+.spanned { opacity: 0.7 }

@@ -4,6 +4,7 @@ import extra/gestures
 import ../art/figures { Figure }
 import ../state/scene
 import ./backdrop { Backdrop }
+import ./copies { Copies }
 import ./lettering { Labels, ScaleBar }
 
 pub view Stage() {
@@ -33,6 +34,7 @@ pub view Stage() {
       if scene.is_in_view(box) {
         <Figure
           class="thing"
+          class.spanned={scene.is_comparing and i == 1}
           data-name={thing.entry.name}
           shape={thing.entry.shape}
           paint={thing.entry.color}
@@ -40,6 +42,7 @@ pub view Stage() {
         />
       }
     }
+    if scene.is_comparing { <Copies index={0}/> }
     <Labels/>
     <ScaleBar/>
   </svg>
