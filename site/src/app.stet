@@ -5,6 +5,7 @@ import widgets/tooltips
 import ./art/figures { FigureLibrary }
 import ./state/commands
 import ./views/caption { Caption }
+import ./views/carrying { CarriedTag }
 import ./views/comparison { Comparison }
 import ./views/entry_form { EntryForm }
 import ./views/ruler { Ruler }
@@ -34,6 +35,7 @@ view Page() {
       <Ruler/>
     </main>
     <Sidebar/>
+    <CarriedTag/>
     <EntryForm/>
     <toasts.ToastList/>
     <tooltips.Tooltips/>

@@ -17,6 +17,8 @@ pub data Bounds { left: F64, top: F64, right: F64, size: F64 }
 
 pub fn Bounds.middle(self) -> F64 { (@left + @right) / 2.0 }
 
+pub fn Bounds.distance_across(self, x: F64) -> F64 { (x - x.clamp(@left, @right)).abs() }
+
 pub fn Camera.project(self, place: Place, viewport: Viewport) -> Bounds {
   Bounds {
     left: @screen_x(place.left, viewport),

@@ -1,5 +1,6 @@
 // What the keys do.
 import widgets/shortcuts { Command }
+import ./carry
 import ./scene
 
 pub type Order = smaller | larger | smallest | largest | leave
@@ -18,6 +19,12 @@ pub fn run(order: Order) {
     :larger => scene.step(1)
     :smallest => scene.step(-scene.things.size)
     :largest => scene.step(scene.things.size)
-    :leave => scene.stop_comparing()
+    :leave => leave()
   }
+}
+
+// Each press backs out of one thing, starting with the latest.
+fn leave() {
+  if carry.carried is not none { return carry.cancel() }
+  scene.stop_comparing()
 }

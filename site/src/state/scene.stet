@@ -82,22 +82,30 @@ pub fn stop_comparing() { @pair = [] }
 pub fn visit(id: Id) {
   stop_comparing()
   keep_place()
+  look_at(id)
+}
+
+// Goes to a thing in the scene as it is, even if that's a comparison.
+pub fn look_at(id: Id) {
   if @things.find_where(thing => thing.id == id) is some(rung) { glide_to(F64(rung), :brisk) }
 }
 
 pub fn jump_to_power(wanted: F64) { set_travel(Glide(position_of(@places, wanted) * @steps_per_rung)) }
 
-// The thing that's drawn at this point. A small one can be picked from a little way off.
+// The thing that's drawn at this point. A small one can be picked from a little way off, and any
+// can be picked from the ground below it, where its label is.
 pub fn thing_at(x: F64, y: F64) -> Id? {
-  near = List.filled_by(@things.size, i => (distance_to(i, x, y), i))
-  (distance, index) = try near.min_by(it => it.0)
-  if distance <= 10.0 { @things[index].id } else { none }
+  index = try index_nearest(x)
+  box = @bounds[index]
+  if box.distance_across(x) <= 10.0 and y >= box.top - 10.0 { @things[index].id } else { none }
 }
 
-fn distance_to(index: Int, x: F64, y: F64) -> F64 {
-  box = @bounds[index]
-  if not is_in_view(box) or box.size < 3.0 { return F64.infinity() }
-  (x - x.clamp(box.left, box.right)).hypot(y - y.clamp(box.top, @viewport.ground()))
+pub fn thing_nearest(x: F64) -> Id? { @things[try index_nearest(x)].id }
+
+// Specks are passed over, since nobody could be aiming at one.
+fn index_nearest(x: F64) -> Int? {
+  pickable = List.filled_by(@things.size, i => i).filter(i => is_in_view(@bounds[i]) and @bounds[i].size >= 3.0)
+  pickable.min_by(i => @bounds[i].distance_across(x))
 }
 
 // When rungs come or go, the camera stays with the thing that it was on, or else near its size.

@@ -15,6 +15,7 @@ ol { margin: 0; padding: 0; list-style: none; outline: none }
 li { display: flex; align-items: center; margin: 0; border-radius: 10px }
 li:hover { background: #ffffff0a }
 li.current { background: #ffffff17 }
+li.target { outline: 2px solid var(--gold) }
 
 .visit {
   flex: 1;
@@ -32,3 +33,6 @@ li.current { background: #ffffff17 }
 b { font-weight: 600 }
 .ours b { color: var(--gold) }
 small { display: block; color: #b4bdd8 }
+
+/* A finger drags a row by its picture, and scrolls the list by anything else. */
+.visit :global(.thumbnail) { cursor: grab; touch-action: none }

@@ -4,6 +4,7 @@ import widgets/tabs
 import ../art/figures { Thumbnail }
 import ../rules/thing { Thing }
 import ../rules/wording { measure_text }
+import ../state/carry
 import ../state/classroom
 import ../state/scene
 import ../state/units
@@ -53,8 +54,8 @@ view Row(thing: Thing) {
   live size = units.text(thing.length)
   live typed = measure_text(thing.entry.measure)
 
-  <li class.ours={thing.is_addition()} class.current={scene.things[scene.nearest].id == thing.id}>
-    <button class="plain visit" aria-label="Go to {@name}" on.click={scene.visit(thing.id)}>
+  <li data-rung={classroom.ladder.rung_of(thing.id)} class.target={carry.target == thing.id} class.ours={thing.is_addition()} class.current={scene.things[scene.nearest].id == thing.id}>
+    <button class="plain visit" aria-label="Go to {@name}" on.click={if event.click_count == 0 or not carry.has_moved { scene.visit(thing.id) }} on.pointerdown={if event.button == 0 { carry.pick_up(thing.id, event) }} on.pointermove={carry.move(event)} on.pointerup={carry.drop(event)} on.pointercancel={carry.cancel()}>
       <Thumbnail shape={thing.entry.shape} paint={thing.entry.color}/>
       <span>
         <b>{@name}</b>

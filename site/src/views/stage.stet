@@ -2,14 +2,17 @@
 import page
 import extra/gestures
 import ../art/figures { Figure }
+import ../state/carry
 import ../state/scene
 import ./backdrop { Backdrop }
+import ./carrying { CarriedFigure }
 import ./copies { Copies }
 import ./lettering { Labels, ScaleBar }
 
-pub view Stage() {
-  var pointers = gestures.Pointers.new()
+var pointers = gestures.Pointers.new()
+var is_over_thing = false
 
+pub view Stage() {
   task measure {
     await page.watch_rect("#stage", found => if found is some(rect) {
       scene.resize(rect.width, rect.height)
@@ -20,20 +23,23 @@ pub view Stage() {
     id="stage"
     role="img"
     aria-label="The scene"
-    on.pointerdown={if event.button == 0 { @pointers.press(event) }}
-    on.pointermove={if @pointers.move(event) is some(motion) { follow(motion) }}
-    on.pointerup={
-      if @pointers.lift(event) and scene.thing_at(event.x, event.y) is some(id) { scene.visit(id) }
-    }
-    on.pointercancel={@pointers.cancel(event)}
+    class.over-thing={@is_over_thing}
+    on.pointerdown={press(event)}
+    on.pointermove={move(event)}
+    on.pointerup={lift(event)}
+    on.pointercancel={@pointers.cancel(event); carry.cancel()}
     on.wheel.prevent={follow(gestures.wheel(event, always_zooms: true))}
   >
     <Backdrop/>
     for i, thing in scene.things key thing.id {
       box = scene.bounds[i]
       if scene.is_in_view(box) {
+        if carry.target == thing.id {
+          <rect class="target" x={box.left - 6.0} width={box.right - box.left + 12.0} height={scene.viewport.ground()}/>
+        }
         <Figure
           class="thing"
+          class.lifted={carry.carried?.id == thing.id}
           class.spanned={scene.is_comparing and i == 1}
           data-name={thing.entry.name}
           shape={thing.entry.shape}
@@ -43,9 +49,30 @@ pub view Stage() {
       }
     }
     if scene.is_comparing { <Copies index={0}/> }
+    <CarriedFigure/>
     <Labels/>
     <ScaleBar/>
   </svg>
+}
+
+fn press(event: PointerEvent) {
+  if event.button != 0 { return }
+  @pointers.press(event)
+
+  // A second finger makes it a pinch.
+  carry.cancel()
+  if @pointers.count() == 1 and scene.thing_at(event.x, event.y) is some(id) { carry.pick_up(id, event) }
+}
+
+fn move(event: PointerEvent) {
+  @is_over_thing = scene.thing_at(event.x, event.y) is not none
+  motion = @pointers.move(event)
+  if not carry.move(event) and motion is some(step) { follow(step) }
+}
+
+fn lift(event: PointerEvent) {
+  if @pointers.lift(event) and scene.thing_at(event.x, event.y) is some(id) { scene.look_at(id) }
+  carry.drop(event)
 }
 
 // Zooming out and dragging to the left both climb the ladder.
