@@ -12,6 +12,8 @@ import ./views/ruler { Ruler }
 import ./views/sidebar { Sidebar }
 import ./views/stage { Stage }
 import ./views/top_bar { TopBar }
+import ./views/tour_card { TourCard }
+import ./state/guide
 import ./state/scene
 
 view Page() {
@@ -29,6 +31,8 @@ view Page() {
       <div class="theater"><Stage/></div>
       if scene.is_comparing {
         <Comparison part={scene.things[0]} whole={scene.things[1]}/>
+      } else if guide.stop is some(stop) {
+        <TourCard stop={stop}/>
       } else {
         <Caption/>
       }

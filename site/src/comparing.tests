@@ -1,4 +1,4 @@
-import test_tabs { css }
+import test_tabs { css, open_tab, wait }
 import ./reading { add, caption_title, compare_with, drawn, drawn_ratio, figure, open_still }
 
 with test_tabs
@@ -68,4 +68,13 @@ test "the copies lie end to end, from one end of the larger thing to the other" 
     along = if is_tall { large.top + large.size - y } else { x - large.left }
     expect (along / small.size).is_near(F64(i) + 0.5, 0.05)
   }
+}
+
+test "a comparison starts close to the smaller thing, and zooms out by itself" {
+  tab = open_tab("/")
+  tab.set_frame_rate(4)
+  compare_with(tab, "whale")
+  expect drawn(tab, "A poodle").size > 100.0
+  wait(5s)
+  expect drawn(tab, "A blue whale").size < tab.bounding_box(css("#stage")).width
 }

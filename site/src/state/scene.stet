@@ -22,22 +22,38 @@ var climbed = classroom.ladder
 var pair: List<Id> = []
 var spread = Glide(0.0)
 
+// The tour pulls back from a close-up, at 0, to take in the next thing too, at 1.
+var pull_back = Glide(0.0)
+var pulled_from = 0
+
 live compared = classroom.ladder.rungs.filter(thing => @pair.has(thing.id))
 pub live is_comparing = @compared.size == 2
 
 pub live things = if @is_comparing { @compared } else { classroom.ladder.rungs }
 live places = line_up(@things)
 live close_ups = @places.map(place => close_up(place, @viewport))
-live shots = if @is_comparing { [@close_ups[0], wide_shot(@places[0], @places[1], @viewport)] } else { @close_ups }
+live wide_shots = List.filled_by(@places.size, i => wide_shot(@places[i], @places[min(i + 1, @places.size - 1)], @viewport))
+live shots = if @is_comparing { [@close_ups[0], @wide_shots[0]] } else { @close_ups }
 
 // A comparison is a step long for each power of ten in it, so that it zooms at the usual rate.
 live steps_per_rung = if @is_comparing { max(1.0, (@places[1].size / @places[0].size).log10()) } else { 1.0 }
 live travel = if @is_comparing { @spread } else { @climb }
 live position = @travel.value / @steps_per_rung
+live widening = if @is_comparing { 0.0 } else { @pull_back.value }
 
-pub live lens = along(@shots, @position)
+pub live has_arrived = @travel.value.is_near(@travel.goal, 0.05)
+pub live lens = along(@shots, @position).toward(along(@wide_shots, @position), @widening)
 pub live power = power_at(@places, @position)
 pub live nearest = @position.round().to_int_clamped(low: 0, high: @things.size - 1)
+
+// The index of the thing whose copies are laid along the next, and the share of them that's down.
+pub live laying: (Int, F64)? = if @is_comparing {
+  (0, 1.0)
+} else if @widening > 0.01 and @pulled_from + 1 < @things.size {
+  (@pulled_from, @widening)
+} else {
+  none
+}
 
 // Where each of `things` is on the screen.
 pub live bounds = @places.map(place => @lens.project(place, @viewport))
@@ -51,7 +67,10 @@ pub fn resize(width: F64, height: F64) {
 }
 
 fn set_travel(glide: Glide) {
-  if @is_comparing { @spread = glide } else { @climb = glide }
+  if @is_comparing { @spread = glide } else {
+    @climb = glide
+    close_in()
+  }
 }
 
 fn glide_to(rung: F64, pace: Pace) {
@@ -72,6 +91,15 @@ pub fn move_by(steps: F64) {
 
 pub fn step(rungs: Int) { glide_to((@travel.goal / @steps_per_rung).round() + F64(rungs), :brisk) }
 
+// This does nothing if the person has since gone somewhere else.
+pub fn pull_back_from(id: Id) {
+  rung = classroom.ladder.rung_of(id) else return
+  if @climb.goal != F64(rung) { return }
+  (@pulled_from, @pull_back) = (rung, aimed(@pull_back, 1.0, :stately))
+}
+
+pub fn close_in() { @pull_back = aimed(@pull_back, 0.0, :brisk) }
+
 pub fn compare(one: Id, other: Id) {
   (@pair, @spread) = ([one, other], Glide(0.0))
   if @is_comparing { glide_to(1.0, :stately) }
@@ -79,15 +107,15 @@ pub fn compare(one: Id, other: Id) {
 
 pub fn stop_comparing() { @pair = [] }
 
-pub fn visit(id: Id) {
+pub fn visit(id: Id, pace: Pace = :brisk) {
   stop_comparing()
   keep_place()
-  look_at(id)
+  look_at(id, pace: pace)
 }
 
 // Goes to a thing in the scene as it is, even if that's a comparison.
-pub fn look_at(id: Id) {
-  if @things.find_where(thing => thing.id == id) is some(rung) { glide_to(F64(rung), :brisk) }
+pub fn look_at(id: Id, pace: Pace = :brisk) {
+  if @things.find_where(thing => thing.id == id) is some(rung) { glide_to(F64(rung), pace) }
 }
 
 pub fn jump_to_power(wanted: F64) { set_travel(Glide(position_of(@places, wanted) * @steps_per_rung)) }
@@ -123,16 +151,20 @@ fn keep_place() {
 task follow_changes {
   restart on classroom.ladder
 
+  @pull_back = Glide(0.0)
   keep_place()
 }
 
 task animate {
-  run while @climb.is_moving()
+  run while @climb.is_moving() or @spread.is_moving() or @pull_back.is_moving()
 
   var last_frame = await Window.next_frame()
   loop {
     now = await Window.next_frame()
-    @climb.advance(min(now - last_frame, 250.0) / 1000.0)
+    seconds = min(now - last_frame, 250.0) / 1000.0
+    @climb.advance(seconds)
+    @spread.advance(seconds)
+    @pull_back.advance(seconds)
     last_frame = now
   }
 }

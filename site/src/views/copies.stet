@@ -4,7 +4,7 @@ import ../rules/spanning { Row }
 import ../state/scene
 
 // `index` is that of the smaller thing, and `shown` is the share of the row that has been laid.
-pub view Copies(index: Int, shown: F64 = 1.0) {
+pub view Copies(index: Int, shown: F64) {
   live part = scene.things[index].entry
   live size = scene.bounds[index].size
   live row = Row(scene.bounds[index + 1], scene.things[index + 1].entry.shape, scene.viewport)

@@ -36,3 +36,5 @@ small { display: block; color: #b4bdd8 }
 
 /* A finger drags a row by its picture, and scrolls the list by anything else. */
 .visit :global(.thumbnail) { cursor: grab; touch-action: none }
+
+.add { flex: none; min-height: 40px; border: 1px solid var(--gold); background: #ffc94d14; color: var(--gold) }

@@ -24,7 +24,7 @@ pub view Sidebar() {
   }
 
   <aside>
-    <button class="primary" on.click={entry_form.open_new()}>
+    <button class="add" on.click={entry_form.open_new()}>
       <Icon name={icons.plus}/>"Add a thing"
     </button>
     <tabs.Tabs

@@ -40,7 +40,7 @@ pub view Stage() {
         <Figure
           class="thing"
           class.lifted={carry.carried?.id == thing.id}
-          class.spanned={scene.is_comparing and i == 1}
+          class.spanned={scene.laying?.0 == i - 1}
           data-name={thing.entry.name}
           shape={thing.entry.shape}
           paint={thing.entry.color}
@@ -48,7 +48,7 @@ pub view Stage() {
         />
       }
     }
-    if scene.is_comparing { <Copies index={0}/> }
+    if scene.laying is some((index, shown)) { <Copies index={index} shown={shown}/> }
     <CarriedFigure/>
     <Labels/>
     <ScaleBar/>

@@ -1,0 +1,49 @@
+// The guided tour, as it's being taken.
+import ../rules/thing { Id }
+import ../rules/tour { Stop, stop_at, stops }
+import ./classroom
+import ./scene
+
+var stop_id: Id? = none
+
+pub live route = stops(classroom.ladder)
+pub live stop: Stop? = if @stop_id is some(id) { stop_at(classroom.ladder, id) } else { none }
+
+pub fn start() { go_to(0) }
+
+// After the last stop, this ends the tour.
+pub fn go_on() {
+  if @stop is some(current) { go_to(current.index + 1) }
+}
+
+pub fn go_back() {
+  if @stop is some(current) and current.index > 0 { go_to(current.index - 1) }
+}
+
+pub fn end() {
+  @stop_id = none
+  present.stop()
+  scene.close_in()
+}
+
+fn go_to(index: Int) {
+  if @route.get(index) is some(thing) { present(thing.id) } else { end() }
+}
+
+// Travels to the thing, dwells on it, and then pulls back to show it spanning its neighbor.
+action present(id: Id) {
+  restart if running
+
+  @stop_id = id
+  scene.visit(id, pace: :stately)
+  while not scene.has_arrived { await sleep(100ms) }
+  await sleep(1.5s)
+  scene.pull_back_from(id)
+}
+
+// If the entries changed under it, a tour could skip one or repeat one. So it ends there.
+task end_on_change {
+  restart on @route
+
+  end()
+}
