@@ -8,27 +8,63 @@ pub const least_copied = 3.0
 // A copy's drawing is turned by `degrees` about its top left corner, which is then at (x, y).
 pub data Pose { x: F64, y: F64, degrees: F64 = 0.0 }
 
-// The row starts at the larger thing's bottom left corner, and goes up it if it's tall.
-pub data Row { left: F64, bottom: F64, length: F64, is_upright: Bool }
+// The row starts at (left, bottom). `size` is the length of each copy.
+pub data Row { left: F64, bottom: F64, length: F64, is_upright: Bool, shape: Shape, size: F64 }
 
-// The row stops short at the edge of the screen.
-pub fn Row.new(whole: Bounds, shape: Shape, viewport: Viewport) -> Row {
-  room = if shape.is_tall() { viewport.ground() } else { max(0.0, viewport.width - whole.left) }
-  Row { left: whole.left, bottom: viewport.ground(), length: min(whole.size, room), is_upright: shape.is_tall() }
+// The row goes where it hides least. Beside a tall thing, it's a stack in the part's own place.
+// Otherwise it's in front of the whole, or on top if it's thick. It stops at the screen's edge.
+pub fn Row.new(
+  part: Bounds,
+  shape: Shape,
+  whole: Bounds,
+  is_upright: Bool,
+  viewport: Viewport,
+) -> Row {
+  ground = viewport.ground()
+  is_thick = thickness(shape, part.size) > 0.45 * (ground - whole.top)
+  room = if is_upright { ground } else { max(0.0, viewport.width - whole.left) }
+  Row {
+    left: if is_upright { part.right - thickness(shape, part.size) } else { whole.left },
+    bottom: if is_thick and not is_upright { whole.top } else { ground },
+    length: min(whole.size, room),
+    is_upright,
+    shape,
+    size: part.size,
+  }
 }
 
+fn thickness(shape: Shape, size: F64) -> F64 { size * F64(min(shape.width, shape.height)) / 100.0 }
+
 // Each copy has its own longest side along the row. The last may overhang, and is to be cut off.
-pub fn Row.poses(self, shape: Shape, size: F64) -> List<Pose> {
-  if size < least_copied { return [] }
-  thickness = size * F64(min(shape.width, shape.height)) / 100.0
-  count = (@length / size - 1e-9).ceil().to_int_clamped(low: 0)
+pub fn Row.poses(self) -> List<Pose> {
+  if @size < least_copied { return [] }
+  top = @bottom - thickness(@shape, @size)
+  count = (@length / @size - 1e-9).ceil().to_int_clamped(low: 0)
   List.filled_by(count, i => {
-    (start, end) = (F64(i) * size, F64(i + 1) * size)
+    (start, end) = (F64(i) * @size, F64(i + 1) * @size)
     match @is_upright {
-      true if shape.width > shape.height => Pose { x: @left, y: @bottom - start, degrees: -90.0 }
+      true if @shape.width > @shape.height => Pose { x: @left, y: @bottom - start, degrees: -90.0 }
       true => Pose { x: @left, y: @bottom - end }
-      false if shape.is_tall() => Pose { x: @left + end, y: @bottom - thickness, degrees: 90.0 }
-      false => Pose { x: @left + start, y: @bottom - thickness }
+      false if @shape.is_tall() => Pose { x: @left + end, y: top, degrees: 90.0 }
+      false => Pose { x: @left + start, y: top }
     }
   })
+}
+
+const screen = Viewport { width: 1000.0, height: 576.0 }
+
+fn square(left: F64, size: F64) -> Bounds {
+  Bounds { left, top: 500.0 - size, right: left + size, size }
+}
+
+test "a row doesn't hide what it measures" {
+  whole = square(400.0, 200.0)
+  expect Row(square(330.0, 50.0), :box, whole, false, screen).bottom == 500.0
+  expect Row(square(200.0, 150.0), :box, whole, false, screen).bottom == 300.0
+  expect Row(square(200.0, 150.0), :box, whole, true, screen).poses()
+    == [Pose { x: 200.0, y: 350.0 }, Pose { x: 200.0, y: 200.0 }]
+}
+
+test "a row along something vast has only the copies that are on the screen" {
+  expect Row(square(330.0, 50.0), :box, square(400.0, 1e40), false, screen).poses().size == 12
 }

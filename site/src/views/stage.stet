@@ -6,7 +6,7 @@ import ../state/carry
 import ../state/scene
 import ./backdrop { Backdrop }
 import ./carrying { CarriedFigure }
-import ./copies { Copies }
+import ./copies { Copies, is_stacked }
 import ./lettering { Labels, ScaleBar }
 
 var pointers = gestures.Pointers.new()
@@ -40,7 +40,7 @@ pub view Stage() {
         <Figure
           class="thing"
           class.lifted={carry.carried?.id == thing.id}
-          class.spanned={scene.laying?.0 == i - 1}
+          class.stacked={is_stacked(i)}
           data-name={thing.entry.name}
           shape={thing.entry.shape}
           paint={thing.entry.color}
