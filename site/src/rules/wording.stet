@@ -63,6 +63,14 @@ fn in_unit(length: Length, unit: Unit) -> Measure {
   Measure { amount: Ratio(length, unit.length()).amount(), unit }
 }
 
+// Cuts a length down to 1, 2 or 5 times a power of ten, in the unit that it would be shown in.
+pub fn round_down(length: Length, system: System) -> Length {
+  shown = rounded(length, system)
+  first_digit = "{shown.amount.digits}"[0]
+  digits = if first_digit >= '5' { 5 } else if first_digit >= '2' { 2 } else { 1 }
+  Measure { ..shown, amount: Amount { digits, exponent: shown.amount.magnitude() } }.length()
+}
+
 // Such as "60 cm", "1.97 ft" or "6 × 10⁻¹ m".
 pub fn size_text(length: Length, system: System) -> Text {
   shown = rounded(length, system)

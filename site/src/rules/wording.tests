@@ -66,3 +66,9 @@ test "only a leading article loses its capital in a sentence" {
   expect mid_sentence("Theo the cat") == "Theo the cat"
   expect mid_sentence("A") == "A"
 }
+
+test "a scale bar's length is a round number of its own unit" {
+  expect round_down(length_of("38", :centimeter), :metric) == length_of("20", :centimeter)
+  expect round_down(length_of("38", :centimeter), :imperial) == length_of("1", :foot)
+  expect round_down(length_of("7e20", :meter), :metric) == length_of("50,000", :light_year)
+}

@@ -1,8 +1,9 @@
 // The words that are drawn in the scene.
 import ../rules/amount { Amount }
 import ../rules/labels { place_labels }
-import ../rules/length { Measure }
+import ../rules/length { Length, Measure }
 import ../rules/thing { Thing }
+import ../rules/wording { round_down }
 import ../state/scene
 import ../state/units
 
@@ -52,14 +53,16 @@ pub view Labels() {
   </g>
 }
 
-// A bar of 1, 2 or 5 times a power of ten meters, whichever is the longest that fits.
+// The length of the longest round bar that fits in this many meters.
+fn bar_length(room: F64) -> Length {
+  exponent = room.log10().floor().to_int_clamped() - 1
+  digits = (room / F64.from_decimal(1, exponent)).to_int_clamped()
+  round_down(Measure { amount: Amount { digits, exponent }, unit: :meter }.length(), units.system)
+}
+
 pub view ScaleBar() {
-  live room = 130.0 / scene.lens.pixels_per_meter
-  live exponent = @room.log10().floor().to_int_clamped()
-  live digits = [5, 2].first_where(it => F64.from_decimal(it, @exponent) <= @room) else 1
-  live length =
-    Measure { amount: Amount { digits: @digits, exponent: @exponent }, unit: :meter }.length()
-  live pixels = F64.from_decimal(@digits, @exponent) * scene.lens.pixels_per_meter
+  live length = bar_length(130.0 / scene.lens.pixels_per_meter)
+  live pixels = @length.meters() * scene.lens.pixels_per_meter
 
   <g class="scale-bar" transform="translate({scene.viewport.width / 2.0 - 77.0} 14)">
     <rect width="154" height="46" rx="10"/>
