@@ -1,5 +1,5 @@
 import test_tabs { css }
-import ./reading { caption_title, listed, open_still }
+import ./reading { add, caption_title, listed, open_still }
 
 with test_tabs
 
@@ -34,4 +34,15 @@ test "once everything is removed, it stays removed" {
   expect caption_title(tab) == "A grown-up"
   tab.reload()
   expect listed(tab).is_empty() and tab.has_text(css("aside"), "Nothing yet")
+}
+
+test "an example comes back to fill the stretch that a removed thing leaves" {
+  tab = open_still()
+  add(tab, "Field trip", "200", "kilometers")
+  tab.click("Whole ladder")
+  tab.click("Examples only in empty stretches")
+  expect caption_title(tab) == "Field trip"
+  expect listed(tab).join(", ").contains("An apple, A poodle, A car")
+  tab.click("Remove A poodle")
+  expect listed(tab).join(", ").contains("An apple, A soccer ball, A grown-up")
 }

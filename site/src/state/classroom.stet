@@ -9,11 +9,16 @@ import ../rules/wording { mid_sentence }
 
 live saved = storage.slot("roster", first_roster())
 
+live saved_sparseness = storage.slot("sparse", false)
 live built_in = bare_ladder()
 
+// Whether the examples are kept only where a stretch would be empty without them.
+pub live is_sparse = @saved_sparseness.value
 pub live ladder = ladder_for(@saved.value)
 
-fn ladder_for(entries: Roster) -> Ladder { entries.nest(@built_in, false) }
+fn ladder_for(entries: Roster) -> Ladder { entries.nest(@built_in, @is_sparse) }
+
+pub fn set_sparse(is_on: Bool) { @saved_sparseness.set(is_on) }
 
 // A first visit has three entries already, to show what the page is for.
 fn first_roster() -> Roster {

@@ -38,3 +38,4 @@ small { display: block; color: #b4bdd8 }
 .visit :global(.thumbnail) { cursor: grab; touch-action: none }
 
 .add { flex: none; min-height: 40px; border: 1px solid var(--gold); background: #ffc94d14; color: var(--gold) }
+.sparse { padding-top: 10px; border-top: 1px solid var(--edge); color: #b4bdd8; font-size: 0.82rem }

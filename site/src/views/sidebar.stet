@@ -46,6 +46,10 @@ pub view Sidebar() {
         for thing in @listed key thing.id { <Row thing={thing}/> }
       </ol>
     </tabs.Panel>
+    <label class="sparse">
+      <input type="checkbox" role="switch" checked={classroom.is_sparse} on.change={classroom.set_sparse(checked)}/>
+      "Examples only in empty stretches"
+    </label>
   </aside>
 }
 
