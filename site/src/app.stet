@@ -9,6 +9,7 @@ import ./views/carrying { CarriedTag }
 import ./views/comparison { Comparison }
 import ./views/entry_form { EntryForm }
 import ./views/ruler { Ruler }
+import ./views/sharing { Invitation }
 import ./views/sidebar { Sidebar }
 import ./views/stage { Stage }
 import ./views/top_bar { TopBar }
@@ -41,6 +42,7 @@ view Page() {
     <Sidebar/>
     <CarriedTag/>
     <EntryForm/>
+    <Invitation/>
     <toasts.ToastList/>
     <tooltips.Tooltips/>
   </div>

@@ -14,9 +14,10 @@ live built_in = bare_ladder()
 
 // Whether the examples are kept only where a stretch would be empty without them.
 pub live is_sparse = @saved_sparseness.value
+pub live entries = @saved.value.entries.values()
 pub live ladder = ladder_for(@saved.value)
 
-fn ladder_for(entries: Roster) -> Ladder { entries.nest(@built_in, @is_sparse) }
+fn ladder_for(additions: Roster) -> Ladder { additions.nest(@built_in, @is_sparse) }
 
 pub fn set_sparse(is_on: Bool) { @saved_sparseness.set(is_on) }
 
@@ -41,11 +42,20 @@ pub fn try_out(number: Int?, typed: Entry) -> (Ladder, Id) {
   (ladder_for(trial), id)
 }
 
-pub action remove(number: Int) {
+pub action remove(numbers: List<Int>) {
   overlap if running
 
-  removed = @saved.change(roster => roster.remove(number)) else return
-  if await toasts.show_with_button("Removed {mid_sentence(removed.name)}.", "Undo") {
-    @saved.change(roster => roster.put(number, removed))
+  removed = @saved.change(roster => numbers.filter_map(number => (number, try roster.remove(number))))
+  (_, first) = removed.first() else return
+  what = if removed.size == 1 { mid_sentence(first.name) } else { "{removed.size} things" }
+  if await toasts.show_with_button("Removed {what}.", "Undo") {
+    @saved.change(roster => { for (number, old_entry) in removed { roster.put(number, old_entry) } })
   }
+}
+
+// Adds those of someone else's entries that aren't here already.
+pub fn receive(shared: List<Entry>, replaces: Bool) {
+  fresh = shared.filter(offered => not @entries.has(offered))
+  @saved.change(roster => { for offered in fresh { roster.add(offered) } })
+  if replaces { remove(@saved.value.entries.keys().filter(number => not shared.has(@saved.value.entries[number]))) }
 }

@@ -1,0 +1,39 @@
+import test_tabs { BrowserTab }
+import ./reading { add, listed, open_still }
+
+with test_tabs
+
+// A teacher swaps the school for an ant, and a student opens her link.
+fn open_as_student() -> BrowserTab {
+  teacher = open_still()
+  teacher.click("Remove Our school")
+  add(teacher, "Ant", "4", "millimeters")
+  teacher.click("Share")
+  teacher.click("Copy the link")
+  link = teacher.value("Link")
+  expect teacher.copied() == link
+  open_still(address: "/#{link.cut('#').1 else ""}", browser: "student")
+}
+
+test "a link adds the things that the student doesn't have yet" {
+  student = open_as_student()
+  student.click("Add to mine")
+  student.reload()
+  expect listed(student) == ["A grain of sand", "Ant", "A poodle", "Our school"]
+  expect not student.is_visible("Add to mine")
+}
+
+test "a link can replace the student's things, and those can be brought back" {
+  student = open_as_student()
+  student.click("Replace mine")
+  expect listed(student) == ["A grain of sand", "Ant", "A poodle"]
+  student.click("Undo")
+  expect listed(student) == ["A grain of sand", "Ant", "A poodle", "Our school"]
+}
+
+test "a broken link says so, and changes nothing" {
+  tab = open_still(address: "/#things=W3sibmF")
+  expect tab.is_visible("This link can't be read")
+  tab.click("Close")
+  expect listed(tab).size == 3 and tab.address() == "/"
+}
