@@ -12,6 +12,10 @@
 }
 
 .app {
+  --popover: #222950;
+  --secondary: #2c3463;
+  --accent: #364078;
+
   display: grid;
   grid-template: "top top" auto "side main" 1fr / 18.5rem 1fr;
   height: 100dvh;
@@ -58,7 +62,23 @@
 
 .thumbnail { flex: none; width: 42px; height: 42px; padding: 5px; border-radius: 9px; background: #35457c }
 dialog { width: min(38rem, 100% - 1rem); max-width: none; background: var(--panel) }
+.floating-panel [role="listbox"] { max-height: 18rem; overflow: auto }
 .toasts { --toasts-inset: auto 1rem 5.5rem auto }
+
+/* On a narrow or a short screen, everything is in one column that scrolls. */
+@media (max-width: 960px), (max-height: 520px) {
+  .app { grid-template: "top" "main" "side" 1fr / 100%; height: auto; min-height: 100dvh }
+  .theater { flex: none; height: 46svh }
+
+  .caption {
+    position: static;
+    order: 1;
+    width: auto;
+    max-height: none;
+    border-inline: 0;
+    border-radius: 0;
+  }
+}
 
 /* These are the pens that the drawings in art/ share. */
 .art { fill: currentColor; stroke-linecap: round; stroke-linejoin: round }

@@ -101,6 +101,7 @@ pub fn pull_back_from(id: Id) {
 pub fn close_in() { @pull_back = aimed(@pull_back, 0.0, :brisk) }
 
 pub fn compare(one: Id, other: Id) {
+  Window.scroll_into_view("stage")
   (@pair, @spread) = ([one, other], Glide(0.0))
   if @is_comparing { glide_to(1.0, :stately) }
 }
@@ -108,6 +109,8 @@ pub fn compare(one: Id, other: Id) {
 pub fn stop_comparing() { @pair = [] }
 
 pub fn visit(id: Id, pace: Pace = :brisk) {
+  // On a phone, the list is below the scene.
+  Window.scroll_into_view("stage")
   stop_comparing()
   keep_place()
   look_at(id, pace: pace)

@@ -45,3 +45,8 @@ input::-webkit-slider-thumb {
 }
 
 input::-moz-range-thumb { width: 10px; height: 28px; border: 0; border-radius: 5px; background: white }
+
+@media (max-width: 600px) {
+  nav { gap: 10px; padding-inline: 2px }
+  text { font-size: 10px }
+}

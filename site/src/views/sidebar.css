@@ -9,7 +9,16 @@ aside {
   border-right: 1px solid var(--edge);
 }
 
-.listing { flex: 1; min-height: 0; margin: 0; padding: 2px; overflow: auto }
+.listing {
+  flex: 1;
+  display: flex;
+  flex-direction: column;
+  min-height: 0;
+  margin: 0;
+  padding: 2px;
+  overflow: auto;
+}
+
 ol { margin: 0; padding: 0; list-style: none; outline: none }
 
 li { display: flex; align-items: center; margin: 0; border-radius: 10px }
@@ -39,3 +48,7 @@ small { display: block; color: #b4bdd8 }
 
 .add { flex: none; min-height: 40px; border: 1px solid var(--gold); background: #ffc94d14; color: var(--gold) }
 .sparse { padding-top: 10px; border-top: 1px solid var(--edge); color: #b4bdd8; font-size: 0.82rem }
+
+@media (max-width: 960px), (max-height: 520px) {
+  .listing { flex: auto; max-height: 60svh }
+}

@@ -9,6 +9,7 @@ import ../state/classroom
 import ../state/scene
 import ../state/units
 import ./entry_form
+import ./hints { Hints }
 
 table Listing | label: Str {
   ours        | "Our things"
@@ -45,6 +46,7 @@ pub view Sidebar() {
       <ol tabindex="-1">
         for thing in @listed key thing.id { <Row thing={thing}/> }
       </ol>
+      if @listing == :ours { <Hints/> }
     </tabs.Panel>
     <label class="sparse">
       <input type="checkbox" role="switch" checked={classroom.is_sparse} on.change={classroom.set_sparse(checked)}/>

@@ -18,3 +18,8 @@ h1 {
 
 h1 :global(svg) { color: var(--gold) }
 select { width: auto }
+
+@media (max-width: 600px) {
+  h1 { width: 100%; font-size: 1.2rem }
+  select { flex: 1; min-width: 0 }
+}
