@@ -1,4 +1,4 @@
-import test_tabs { css, open_tab, wait }
+import test_tabs { css, open_tab, role, wait }
 import ./reading { add, caption_title, compare_with, drawn, drawn_ratio, figure, open_still }
 
 with test_tabs
@@ -40,7 +40,8 @@ test "things of one size are said to be so" {
 
 test "removing one of the two ends the comparison for good" {
   tab = open_still()
-  compare_with(tab, "our school")
+  tab.type("Stand it beside", "school")
+  tab.click(role(:option, name: "Our school"))
   expect tab.is_visible("Put them back")
   tab.click("Remove Our school")
   tab.click("Undo")

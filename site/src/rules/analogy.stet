@@ -10,7 +10,9 @@ import ./wording { System, mid_sentence, size_text }
 pub fn pea_analogy(part: Thing, whole: Thing, ladder: Ladder, system: System) -> Text? {
   if whole.length.is_at_most(part.length.tenfold()) { return none }
   scaled = Measure { amount: Ratio(whole.length, part.length).amount(), unit: :centimeter }.length()
-  passed = try ladder.rungs.last_where(rung => not scaled.is_at_most(rung.length) and rung.id != part.id and rung.id != whole.id)
+  passed = try ladder.rungs.last_where(
+    rung => not scaled.is_at_most(rung.length) and rung.id != part.id and rung.id != whole.id
+  )
   "If {mid_sentence(part.entry.name)} were the size of a pea, {mid_sentence(whole.entry.name)}"
     + " would measure {size_text(scaled, system)}. That's more than {mid_sentence(passed.entry.name)}."
 }

@@ -4,7 +4,8 @@ import ./lineup { Place, between }
 // The height of the strip of ground, where the labels go.
 const ground_depth = 76.0
 
-pub data Viewport { width: F64, height: F64 }
+// `covered` is how far in from the left the caption reaches, if it's over the scene.
+pub data Viewport { width: F64, height: F64, covered: F64 = 0.0 }
 
 // How far down the screen the ground is, which is also the height of the sky.
 pub fn Viewport.ground(self) -> F64 { @height - ground_depth }
@@ -35,7 +36,7 @@ fn Camera.screen_x(self, meters: F64, viewport: Viewport) -> F64 {
 // These limits are far wider than any view of the ladder needs.
 spec fn is_sensible(camera: Camera, viewport: Viewport) -> Bool {
   1e-30 <= camera.pixels_per_meter <= 1e24
-    and 0.0 <= camera.center <= 1e35
+    and -1e35 <= camera.center <= 1e35
     and 0.0 <= viewport.width <= 1e6
 }
 
@@ -61,11 +62,14 @@ pub fn close_up(place: Place, viewport: Viewport) -> Camera {
   Camera { center: place.left + place.width / 2.0, pixels_per_meter: pixels / place.size }
 }
 
-// Shows the whole of two things.
+// Shows the whole of two things, clear of the caption.
 pub fn wide_shot(first: Place, last: Place, viewport: Viewport) -> Camera {
-  across = 0.72 * viewport.width / (last.right() - first.left)
+  (from, to) = (max(0.14 * viewport.width, viewport.covered + 24.0), 0.94 * viewport.width)
+  across = (to - from) / (last.right() - first.left)
   up = 0.66 * viewport.ground() / max(first.height, last.height)
-  Camera { center: (first.left + last.right()) / 2.0, pixels_per_meter: min(across, up) }
+  pixels_per_meter = min(across, up)
+  off_center = (from + to - viewport.width) / 2.0 / pixels_per_meter
+  Camera { center: (first.left + last.right()) / 2.0 - off_center, pixels_per_meter }
 }
 
 // The view that's `share` of the way to another. The scale changes at an even rate, and the center

@@ -24,7 +24,7 @@ pub fn Row.new(
   is_thick = thickness(shape, part.size) > 0.45 * (ground - whole.top)
   room = if is_upright { ground } else { max(0.0, viewport.width - whole.left) }
   Row {
-    left: if is_upright { part.right - thickness(shape, part.size) } else { whole.left },
+    left: if is_upright { part.middle() - thickness(shape, part.size) / 2.0 } else { whole.left },
     bottom: if is_thick and not is_upright { whole.top } else { ground },
     length: min(whole.size, room),
     is_upright,

@@ -21,7 +21,12 @@ pub var pointer = (0.0, 0.0)
 // This outlasts the drag, so that the click which ends one can be ignored.
 pub var has_moved = false
 
-pub live carried: Thing? = if @has_moved and @hold is some(held) { classroom.ladder.find(held.id) } else { none }
+pub live carried: Thing? = if @has_moved and @hold is some(held) {
+  classroom.ladder.find(held.id)
+} else {
+  none
+}
+
 pub live stage_point = if @over is :stage(x, y) { some((x, y)) } else { none }
 
 // The thing that it would stand beside, if it were let go now.

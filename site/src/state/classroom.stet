@@ -45,17 +45,27 @@ pub fn try_out(number: Int?, typed: Entry) -> (Ladder, Id) {
 pub action remove(numbers: List<Int>) {
   overlap if running
 
-  removed = @saved.change(roster => numbers.filter_map(number => (number, try roster.remove(number))))
+  removed =
+    @saved.change(roster => numbers.filter_map(number => (number, try roster.remove(number))))
   (_, first) = removed.first() else return
   what = if removed.size == 1 { mid_sentence(first.name) } else { "{removed.size} things" }
   if await toasts.show_with_button("Removed {what}.", "Undo") {
-    @saved.change(roster => { for (number, old_entry) in removed { roster.put(number, old_entry) } })
+    @saved.change(roster => {
+      for (number, old_entry) in removed { roster.put(number, old_entry) }
+    })
   }
 }
 
 // Adds those of someone else's entries that aren't here already.
 pub fn receive(shared: List<Entry>, replaces: Bool) {
   fresh = shared.filter(offered => not @entries.has(offered))
-  @saved.change(roster => { for offered in fresh { roster.add(offered) } })
-  if replaces { remove(@saved.value.entries.keys().filter(number => not shared.has(@saved.value.entries[number]))) }
+  @saved.change(roster => {
+    for offered in fresh { roster.add(offered) }
+  })
+
+  if replaces {
+    remove(
+      @saved.value.entries.keys().filter(number => not shared.has(@saved.value.entries[number]))
+    )
+  }
 }

@@ -17,8 +17,8 @@ var climb = Glide(position_of(line_up(classroom.ladder.rungs), -0.2).round())
 // The ladder that `climb` counts rungs on.
 var climbed = classroom.ladder
 
-// While two things are compared, they have the scene to themselves. `spread` then takes the place of
-// `climb`, and runs from a close-up of the smaller to a view of both.
+// While two things are compared, they have the scene to themselves. `spread` then takes the place
+// of `climb`, and runs from a close-up of the smaller to a view of both.
 var pair: List<Id> = []
 var spread = Glide(0.0)
 
@@ -32,11 +32,21 @@ pub live is_comparing = @compared.size == 2
 pub live things = if @is_comparing { @compared } else { classroom.ladder.rungs }
 live places = line_up(@things)
 live close_ups = @places.map(place => close_up(place, @viewport))
-live wide_shots = List.filled_by(@places.size, i => wide_shot(@places[i], @places[min(i + 1, @places.size - 1)], @viewport))
+
+live wide_shots = List.filled_by(
+  @places.size,
+  i => wide_shot(@places[i], @places[min(i + 1, @places.size - 1)], @viewport),
+)
+
 live shots = if @is_comparing { [@close_ups[0], @wide_shots[0]] } else { @close_ups }
 
 // A comparison is a step long for each power of ten in it, so that it zooms at the usual rate.
-live steps_per_rung = if @is_comparing { max(1.0, (@places[1].size / @places[0].size).log10()) } else { 1.0 }
+live steps_per_rung = if @is_comparing {
+  max(1.0, (@places[1].size / @places[0].size).log10())
+} else {
+  1.0
+}
+
 live travel = if @is_comparing { @spread } else { @climb }
 live position = @travel.value / @steps_per_rung
 live widening = if @is_comparing { 0.0 } else { @pull_back.value }
@@ -62,12 +72,14 @@ pub fn is_in_view(box: Bounds) -> Bool {
   least_drawn <= box.size <= most_drawn and box.right >= 0.0 and box.left <= @viewport.width
 }
 
-pub fn resize(width: F64, height: F64) {
-  if width >= 100.0 and height >= 100.0 { @viewport = Viewport { width, height } }
+pub fn resize(measured: Viewport) {
+  if measured.width >= 100.0 and measured.height >= 100.0 { @viewport = measured }
 }
 
 fn set_travel(glide: Glide) {
-  if @is_comparing { @spread = glide } else {
+  if @is_comparing {
+    @spread = glide
+  } else {
     @climb = glide
     close_in()
   }
@@ -89,7 +101,9 @@ pub fn move_by(steps: F64) {
   glide_to((from + steps) / @steps_per_rung, :quick)
 }
 
-pub fn step(rungs: Int) { glide_to((@travel.goal / @steps_per_rung).round() + F64(rungs), :brisk) }
+pub fn step(rungs: Int) {
+  glide_to((@travel.goal / @steps_per_rung).round() + F64(rungs), :brisk)
+}
 
 // This does nothing if the person has since gone somewhere else.
 pub fn pull_back_from(id: Id) {
@@ -121,7 +135,9 @@ pub fn look_at(id: Id, pace: Pace = :brisk) {
   if @things.find_where(thing => thing.id == id) is some(rung) { glide_to(F64(rung), pace) }
 }
 
-pub fn jump_to_power(wanted: F64) { set_travel(Glide(position_of(@places, wanted) * @steps_per_rung)) }
+pub fn jump_to_power(wanted: F64) {
+  set_travel(Glide(position_of(@places, wanted) * @steps_per_rung))
+}
 
 // The thing that's drawn at this point. A small one can be picked from a little way off, and any
 // can be picked from the ground below it, where its label is.
@@ -135,7 +151,9 @@ pub fn thing_nearest(x: F64) -> Id? { @things[try index_nearest(x)].id }
 
 // Specks are passed over, since nobody could be aiming at one.
 fn index_nearest(x: F64) -> Int? {
-  pickable = List.filled_by(@things.size, i => i).filter(i => is_in_view(@bounds[i]) and @bounds[i].size >= 3.0)
+  pickable = List
+    .filled_by(@things.size, i => i)
+    .filter(i => is_in_view(@bounds[i]) and @bounds[i].size >= 3.0)
   pickable.min_by(i => @bounds[i].distance_across(x))
 }
 

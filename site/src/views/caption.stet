@@ -36,6 +36,7 @@ view Picker(thing: Thing) {
     text={@search}
     options={@matches}
     on.input={@search = value}
+    on.blur={@search = ""}
     on.pick={scene.compare(thing.id, value.id)}
   >
     view row(other) { {other.entry.name} }

@@ -16,7 +16,9 @@ pub view Comparison(part: Thing, whole: Thing) {
       <p class="muted analogy">{sentence}</p>
     }
     <div class="row">
-      <button autofocus on.click={scene.stop_comparing()}><Icon name={icons.arrow_left}/>"Put them back"</button>
+      <button autofocus on.click={scene.stop_comparing()}>
+        <Icon name={icons.arrow_left}/>"Put them back"
+      </button>
     </div>
   </section>
 }

@@ -5,14 +5,17 @@ import ../state/scene
 
 // Whether this thing has given up its place to a stack of its copies.
 pub fn is_stacked(index: Int) -> Bool {
-  scene.laying?.0 == index and scene.things[index + 1].entry.shape.is_tall() and scene.bounds[index].size >= least_copied
+  scene.laying?.0 == index
+    and scene.things[index + 1].entry.shape.is_tall()
+    and scene.bounds[index].size >= least_copied
 }
 
 // `index` is that of the smaller thing, and `shown` is the share of the row that has been laid.
 pub view Copies(index: Int, shown: F64) {
   live part = scene.things[index].entry
   live is_upright = scene.things[index + 1].entry.shape.is_tall()
-  live row = Row(scene.bounds[index], @part.shape, scene.bounds[index + 1], @is_upright, scene.viewport)
+  live row =
+    Row(scene.bounds[index], @part.shape, scene.bounds[index + 1], @is_upright, scene.viewport)
   live laid = shown * @row.length
   live width = if @is_upright { @row.size } else { @laid }
   live height = if @is_upright { @laid } else { @row.size }

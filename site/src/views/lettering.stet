@@ -43,11 +43,19 @@ pub view Labels() {
   live widths = @wordings.map(wording => wording.width())
 
   <g transform="translate(0 {scene.viewport.ground()})">
-    for label in place_labels(scene.bounds, @widths, scene.viewport.width, labels_specks: scene.is_comparing) key label.index {
+    for label in place_labels(
+      scene.bounds,
+      @widths,
+      scene.viewport.width,
+      labels_all: scene.is_comparing,
+    )
+        key label.index {
       <g class="label" class.ours={scene.things[label.index].is_addition()} opacity={label.opacity}>
         <path d="M{label.anchor} 3v6L{label.middle()} 20v4"/>
         <text class="name" x={label.middle()} y="41">{@wordings[label.index].name}</text>
-        <text class="size" x={label.middle()} y="59">{excuse(scene.bounds[label.index].size) else @wordings[label.index].size}</text>
+        <text class="size" x={label.middle()} y="59">
+          {excuse(scene.bounds[label.index].size) else @wordings[label.index].size}
+        </text>
       </g>
     }
   </g>

@@ -27,11 +27,15 @@ pub view ShareButton() {
     <dialog.Dialog aria-label="Share with your class" on.close={@address = none}>
       <div class="stack">
         <h2>"Share with your class"</h2>
-        <p>"This link holds a copy of your things. Whoever opens it can put them on their own ladder."</p>
+        <p>
+          "This link holds a copy of your things. Whoever opens it can put them on their own ladder."
+        </p>
         <input readonly aria-label="Link" value={text}/>
         <div class="row">
           <button class="ghost end" on.click={@address = none}>"Close"</button>
-          <button class="primary" autofocus on.click={await copy_link(text)}>"Copy the link"</button>
+          <button class="primary" autofocus on.click={await copy_link(text)}>
+            "Copy the link"
+          </button>
         </div>
       </div>
     </dialog.Dialog>
@@ -40,7 +44,9 @@ pub view ShareButton() {
 
 fn copy_link(address: Str) {
   is_copied = await Clipboard.write(address)
-  toasts.show(if is_copied { "Copied." } else { "This browser wouldn't copy it, so select it yourself." })
+  toasts.show(
+    if is_copied { "Copied." } else { "This browser wouldn't copy it, so select it yourself." }
+  )
 }
 
 // A link changes nothing until the person says what to do with it.
@@ -54,7 +60,9 @@ pub view Invitation() {
           <div class="row">
             <button class="ghost end" on.click={dismiss()}>"Not now"</button>
             <button on.click={accept(entries, true)}>"Replace mine"</button>
-            <button class="primary" autofocus on.click={accept(entries, false)}>"Add to mine"</button>
+            <button class="primary" autofocus on.click={accept(entries, false)}>
+              "Add to mine"
+            </button>
           </div>
         } else {
           <h2>"This link can't be read"</h2>

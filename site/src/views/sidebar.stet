@@ -49,7 +49,12 @@ pub view Sidebar() {
       if @listing == :ours { <Hints/> }
     </tabs.Panel>
     <label class="sparse">
-      <input type="checkbox" role="switch" checked={classroom.is_sparse} on.change={classroom.set_sparse(checked)}/>
+      <input
+        type="checkbox"
+        role="switch"
+        checked={classroom.is_sparse}
+        on.change={classroom.set_sparse(checked)}
+      />
       "Examples only in empty stretches"
     </label>
   </aside>
@@ -60,8 +65,21 @@ view Row(thing: Thing) {
   live size = units.text(thing.length)
   live typed = measure_text(thing.entry.measure)
 
-  <li data-rung={classroom.ladder.rung_of(thing.id)} class.target={carry.target == thing.id} class.ours={thing.is_addition()} class.current={scene.things[scene.nearest].id == thing.id}>
-    <button class="plain visit" aria-label="Go to {@name}" on.click={if event.click_count == 0 or not carry.has_moved { scene.visit(thing.id) }} on.pointerdown={if event.button == 0 { carry.pick_up(thing.id, event) }} on.pointermove={carry.move(event)} on.pointerup={carry.drop(event)} on.pointercancel={carry.cancel()}>
+  <li
+    data-rung={classroom.ladder.rung_of(thing.id)}
+    class.target={carry.target == thing.id}
+    class.ours={thing.is_addition()}
+    class.current={scene.things[scene.nearest].id == thing.id}
+  >
+    <button
+      class="plain visit"
+      aria-label="Go to {@name}"
+      on.click={if event.click_count == 0 or not carry.has_moved { scene.visit(thing.id) }}
+      on.pointerdown={if event.button == 0 { carry.pick_up(thing.id, event) }}
+      on.pointermove={carry.move(event)}
+      on.pointerup={carry.drop(event)}
+      on.pointercancel={carry.cancel()}
+    >
       <Thumbnail shape={thing.entry.shape} paint={thing.entry.color}/>
       <span>
         <b>{@name}</b>

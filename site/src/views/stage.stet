@@ -2,6 +2,7 @@
 import page
 import extra/gestures
 import ../art/figures { Figure }
+import ../rules/camera { Viewport }
 import ../state/carry
 import ../state/scene
 import ./backdrop { Backdrop }
@@ -15,7 +16,7 @@ var is_over_thing = false
 pub view Stage() {
   task measure {
     await page.watch_rect("#stage", found => if found is some(rect) {
-      scene.resize(rect.width, rect.height)
+      scene.resize(viewport_of(rect))
     })
   }
 
@@ -27,7 +28,10 @@ pub view Stage() {
     on.pointerdown={press(event)}
     on.pointermove={move(event)}
     on.pointerup={lift(event)}
-    on.pointercancel={@pointers.cancel(event); carry.cancel()}
+    on.pointercancel={
+      @pointers.cancel(event)
+      carry.cancel()
+    }
     on.wheel.prevent={follow(gestures.wheel(event, always_zooms: true))}
   >
     <Backdrop/>
@@ -35,7 +39,12 @@ pub view Stage() {
       box = scene.bounds[i]
       if scene.is_in_view(box) {
         if carry.target == thing.id {
-          <rect class="target" x={box.left - 6.0} width={box.right - box.left + 12.0} height={scene.viewport.ground()}/>
+          <rect
+            class="target"
+            x={box.left - 6.0}
+            width={box.right - box.left + 12.0}
+            height={scene.viewport.ground()}
+          />
         }
         <Figure
           class="thing"
@@ -55,13 +64,26 @@ pub view Stage() {
   </svg>
 }
 
+fn viewport_of(stage: page.Rect) -> Viewport {
+  var viewport = Viewport { width: stage.width, height: stage.height }
+
+  // The caption is either over the top left of the scene, or else below it.
+  if page.rect(".caption") is some(caption) and caption.overlaps(stage) {
+    viewport.covered = caption.x + caption.width - stage.x
+  }
+
+  viewport
+}
+
 fn press(event: PointerEvent) {
   if event.button != 0 { return }
   @pointers.press(event)
 
   // A second finger makes it a pinch.
   carry.cancel()
-  if @pointers.count() == 1 and scene.thing_at(event.x, event.y) is some(id) { carry.pick_up(id, event) }
+  if @pointers.count() == 1 and scene.thing_at(event.x, event.y) is some(id) {
+    carry.pick_up(id, event)
+  }
 }
 
 fn move(event: PointerEvent) {

@@ -13,7 +13,9 @@ pub view TourCard(stop: Stop) {
     if stop.next_stop is some(next) and next.id != stop.neighbor?.id {
       <div>
         <SpanCount part={stop.thing} whole={next}/>
-        <button class="link" on.click={scene.compare(stop.thing.id, next.id)}>"Show me that"</button>
+        <button class="link" on.click={scene.compare(stop.thing.id, next.id)}>
+          "Show me that"
+        </button>
       </div>
     }
     <div class="row">
