@@ -82,8 +82,12 @@ pub view Bug() {
   <circle cx="88" cy="37" r="3" fill="white"/>
 }
 
+const whale_body = "M0 0q7 1 11 7 8 1 16-1l1-3 4 2Q60-1 82 3q14 2 18 7-4 10-30 10l-14 4 4-4Q30 19 11 11q-4 4-10 5 5-7-1-16z"
+
+// It's shaded all over, so that it shows against a blue sky.
 pub view Whale() {
-  <path d="M0 0q7 1 11 7 8 1 16-1l1-3 4 2Q60-1 82 3q14 2 18 7-4 10-30 10l-14 4 4-4Q30 19 11 11q-4 4-10 5 5-7-1-16z"/>
+  <path d={whale_body}/>
+  <path class="ink" d={whale_body} opacity="0.5"/>
   <path class="shine" d="M100 10q-4 10-30 10-18 0-32-2.5 26 0 42-5z"/>
   <path class="ink-line" d="M99 10.3Q88 13 80 12.5" stroke-width="0.4"/>
   <circle class="ink" cx="78" cy="10.5" r="0.8"/>

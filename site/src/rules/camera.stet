@@ -66,7 +66,10 @@ pub fn close_up(place: Place, viewport: Viewport) -> Camera {
 pub fn wide_shot(first: Place, last: Place, viewport: Viewport) -> Camera {
   (from, to) = (max(0.14 * viewport.width, viewport.covered + 24.0), 0.94 * viewport.width)
   across = (to - from) / (last.right() - first.left)
-  up = 0.66 * viewport.ground() / max(first.height, last.height)
+
+  // There has to be room for a row of the first on top of the last.
+  up = viewport.ground()
+    / max(1.5 * max(first.height, last.height), 1.08 * (first.height + last.height))
   pixels_per_meter = min(across, up)
   off_center = (from + to - viewport.width) / 2.0 / pixels_per_meter
   Camera { center: (first.left + last.right()) / 2.0 - off_center, pixels_per_meter }

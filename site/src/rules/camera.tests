@@ -48,3 +48,10 @@ test "a power of ten leads to the position that has it" {
 
   expect position_of(places, -15.0) == 0.0
 }
+
+test "a wide shot of twins has room for one on top of the other" {
+  twin = Thing(:addition(1), entry("Twin", "1", :meter, :box, :red))
+  places = line_up([twin, twin])
+  bounds = wide_shot(places[0], places[1], screen).project(places[1], screen)
+  expect bounds.top - bounds.size > 0.0 and bounds.right < screen.width
+}

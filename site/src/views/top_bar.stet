@@ -8,7 +8,7 @@ import ./sharing { ShareButton }
 pub view TopBar() {
   <header>
     <h1><Icon name={icons.orbit}/>"The Ladder of Sizes"</h1>
-    <div><ShareButton/></div>
+    <ShareButton/>
     <select aria-label="Show sizes in" value={units.system} on.change={units.choose(value)}>
       for system in System.all { <option value={system.name}>{system.label}</option> }
     </select>
