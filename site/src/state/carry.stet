@@ -2,6 +2,7 @@
 import page
 import ../rules/thing { Id, Thing }
 import ./classroom
+import ./picking
 import ./scene
 
 // A press that strays less than this many pixels is still a click.
@@ -35,7 +36,7 @@ pub live target: Id? = if @carried is some(thing) and @nearby != thing.id { @nea
 live nearby: Id? = match @over {
   :nothing => none
   :row(id) => id
-  :stage(x, _) => scene.thing_nearest(x)
+  :stage(x, _) => picking.thing_nearest(x)
 }
 
 pub fn pick_up(id: Id, event: PointerEvent) {

@@ -139,24 +139,6 @@ pub fn jump_to_power(wanted: F64) {
   set_travel(Glide(position_of(@places, wanted) * @steps_per_rung))
 }
 
-// The thing that's drawn at this point. A small one can be picked from a little way off, and any
-// can be picked from the ground below it, where its label is.
-pub fn thing_at(x: F64, y: F64) -> Id? {
-  index = try index_nearest(x)
-  box = @bounds[index]
-  if box.distance_across(x) <= 10.0 and y >= box.top - 10.0 { @things[index].id } else { none }
-}
-
-pub fn thing_nearest(x: F64) -> Id? { @things[try index_nearest(x)].id }
-
-// Specks are passed over, since nobody could be aiming at one.
-fn index_nearest(x: F64) -> Int? {
-  pickable = List
-    .filled_by(@things.size, i => i)
-    .filter(i => is_in_view(@bounds[i]) and @bounds[i].size >= 3.0)
-  pickable.min_by(i => @bounds[i].distance_across(x))
-}
-
 // When rungs come or go, the camera stays with the thing that it was on, or else near its size.
 fn keep_place() {
   rung = @climb.goal.round().to_int_clamped(low: 0, high: @climbed.rungs.size - 1)

@@ -4,6 +4,7 @@ import extra/gestures
 import ../art/figures { Figure }
 import ../rules/camera { Viewport }
 import ../state/carry
+import ../state/picking
 import ../state/scene
 import ./backdrop { Backdrop }
 import ./carrying { CarriedFigure }
@@ -81,19 +82,19 @@ fn press(event: PointerEvent) {
 
   // A second finger makes it a pinch.
   carry.cancel()
-  if @pointers.count() == 1 and scene.thing_at(event.x, event.y) is some(id) {
+  if @pointers.count() == 1 and picking.thing_at(event.x, event.y) is some(id) {
     carry.pick_up(id, event)
   }
 }
 
 fn move(event: PointerEvent) {
-  @is_over_thing = scene.thing_at(event.x, event.y) is not none
+  @is_over_thing = picking.thing_at(event.x, event.y) is not none
   motion = @pointers.move(event)
   if not carry.move(event) and motion is some(step) { follow(step) }
 }
 
 fn lift(event: PointerEvent) {
-  if @pointers.lift(event) and scene.thing_at(event.x, event.y) is some(id) { scene.look_at(id) }
+  if @pointers.lift(event) and picking.thing_at(event.x, event.y) is some(id) { scene.look_at(id) }
   carry.drop(event)
 }
 
