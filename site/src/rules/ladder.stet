@@ -83,9 +83,6 @@ proof fn removal_keeps_additions(rungs: [Thing], at: Size) {
   spec rest = rungs[..at] + rungs[at + 1..]
 
   claim rest.filter(rung => rung.is_addition()) == rungs.filter(rung => rung.is_addition())
-
-  filter_join(rungs[..at], rungs[at + 1..], rung => rung.is_addition())
-  filter_join(rungs[..at + 1], rungs[at + 1..], rung => rung.is_addition())
 }
 
 pub fn Ladder.additions(self) -> List<Thing> { @rungs.filter(rung => rung.is_addition()) }

@@ -31,7 +31,6 @@ pub fn Ratio.new(whole: Length, part: Length) -> Ratio {
     invariant top.value() == whole.value() * big.power(10, -exponent)
     invariant bottom.value() == part.value() * big.power(10, exponent)
     invariant 0 < top.value() < 1000 * bottom.value()
-    invariant exponent <= 0 or top.value() >= 100 * bottom.value()
 
     top = top.mul_int(10)
     exponent -= 1

@@ -68,14 +68,7 @@ fn Roster.things(self) -> List<Thing> {
   }
 
   var things = List<Thing>()
-  for number, entry in @entries {
-    invariant every other: Int {
-      appearances(things, :addition(other))
-        == if @entries.has(other) and not _rest.has(other) { 1 } else { 0 }
-    }
-
-    things.push(Thing(:addition(number), entry))
-  }
+  for number, entry in @entries { things.push(Thing(:addition(number), entry)) }
 
   things
 }
