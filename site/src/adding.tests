@@ -86,3 +86,13 @@ test "two tabs can work at once without losing each other's things" {
   expect listed(first) == ["A grain of sand", "Ant", "Our school", "Town"]
   expect listed(second) == listed(first) and caption_title(second) == "Town"
 }
+
+test "the form's preview is at true scale too" {
+  tab = open_still()
+  tab.click("Add a thing")
+  fill_in(tab, "A box", "6", "meters")
+  [car, box, bus] = tab.bounding_boxes(css("figure use")) else panic("it shows three things")
+  expect (box.width / car.width).is_near(6.0 / 4.5, 0.01)
+    and (bus.width / box.width).is_near(2.0, 0.01)
+  expect not car.overlaps(box) and not box.overlaps(bus)
+}

@@ -1,6 +1,6 @@
 import test_tabs { css, open_tab, wait }
 import ./rules/examples { bare_ladder }
-import ./reading { caption_title, drawn, drawn_ratio, figure, open_still }
+import ./reading { add, caption_title, drawn, drawn_ratio, figure, open_still }
 
 with test_tabs
 
@@ -91,4 +91,12 @@ test "each example is drawn as large as its size says, and clear of the one befo
     longest_side = if larger.entry.shape.is_tall() { painted.height } else { painted.width }
     expect longest_side >= 0.88 * large.size
   }
+}
+
+test "the ruler marks an addition at its power of ten" {
+  tab = open_still()
+  add(tab, "Trip", "100", "kilometers")
+  expect tab.count(css("nav circle.ours")) == 4
+  (track, mark) = (tab.bounding_box(css(".track")), tab.bounding_boxes(css("nav circle.ours"))[3])
+  expect (mark.x + mark.width / 2.0).is_near(track.x + track.width / 2.0, 0.5)
 }

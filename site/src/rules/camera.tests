@@ -55,3 +55,10 @@ test "a wide shot of twins has room for one on top of the other" {
   bounds = wide_shot(places[0], places[1], screen).project(places[1], screen)
   expect bounds.top - bounds.size > 0.0 and bounds.right < screen.width
 }
+
+test "a place is as wide and as tall as its shape" {
+  child = Thing(:addition(1), entry("Child", "1", :meter, :person, :red))
+  bus = Thing(:addition(2), entry("Bus", "10", :meter, :bus, :red))
+  expect line_up([child, bus]).map(place => (place.width, place.height))
+    == [(0.34, 1.0), (10.0, 2.8)]
+}
