@@ -76,3 +76,15 @@ test "changing the entries ends the tour, and with none there's no tour to take"
   for name in listed(tab) { tab.click("Remove {name}") }
   expect tab.is_disabled("Take the tour")
 }
+
+test "Back returns to the stop before, and no further than the first" {
+  tab = open_still()
+  tab.click("Take the tour")
+  tab.click("Next stop")
+  tab.click("Back")
+  expect caption_title(tab) == "A grain of sand" and tab.is_disabled("Back")
+  tab.press("left")
+  expect tab.is_visible("Stop 1 of 3")
+  tab.press("right")
+  expect tab.is_visible("Stop 2 of 3")
+}
