@@ -6,16 +6,23 @@ import ./thing { Entry, Id, Thing }
 // A number is never given out twice, so a removed entry can be put back under its own.
 pub type Roster { pub readonly entries: Map<Int, Entry>, next_number: Int }
   claim every number, _ in @entries { number < @next_number }
+  claim every method { @next_number >= old @next_number }
 
 pub Roster is Json
 
 pub fn Roster.new() -> Roster { Roster { entries: Map(), next_number: 1 } }
 
+// No other entry has been added, changed or lost.
+spec fn differs_only_at(now: Roster, before: Roster, number: Int) -> Bool {
+  every other: Int {
+    other == number or now.entries.get(other) == before.entries.get(other)
+  }
+}
+
 pub fn Roster.add(edit self, entry: Entry) -> ignorable Int {
   claim not (old @entries).has(result) and @entries.get(result) == entry
-  claim every other: Int {
-    other == result or @entries.get(other) == (old @entries).get(other)
-  }
+  claim result >= old @next_number
+  claim differs_only_at(self, old self, result)
 
   @entries[@next_number] = entry
   @next_number += 1
@@ -24,17 +31,29 @@ pub fn Roster.add(edit self, entry: Entry) -> ignorable Int {
 
 // Changes an entry, or brings back one that was removed.
 pub fn Roster.put(edit self, number: Int, entry: Entry) {
+  claim @entries.get(number) == entry
+  claim differs_only_at(self, old self, number)
+
   @entries[number] = entry
   @next_number = max(@next_number, number + 1)
 }
 
 pub fn Roster.save(edit self, number: Int?, entry: Entry) -> Int {
+  claim if number is some(given) { result == given } else { result >= old @next_number }
+  claim @entries.get(result) == entry
+  claim differs_only_at(self, old self, result)
+
   existing = number else return @add(entry)
   @put(existing, entry)
   existing
 }
 
-pub fn Roster.remove(edit self, number: Int) -> Entry? { @entries.swap_remove(number) }
+pub fn Roster.remove(edit self, number: Int) -> Entry? {
+  claim result == (old @entries).get(number) and not @entries.has(number)
+  claim differs_only_at(self, old self, number)
+
+  @entries.swap_remove(number)
+}
 
 // How many of these things have this id.
 pub spec fn appearances(things: [Thing], id: Id) -> Int { things.count(thing => thing.id == id) }

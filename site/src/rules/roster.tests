@@ -1,0 +1,37 @@
+import json
+import ./examples { bare_ladder, entry }
+
+// With so few sizes, entries are often just alike.
+type Yards = Int where 1 <= it <= 3
+type Step = add(Yards) | change(pick: u8, yards: Yards) | remove(pick: u8) | undo | reload
+type Steps = List<Step> where it.size <= 24
+
+fn box_of(yards: Yards) -> Entry { entry("Box", "{yards}", :yard, :box, :red) }
+
+test "after any edits, the ladder has just the entries that a plain list has" (steps: Steps) {
+  var roster = Roster(), kept = List<(Int, Entry)>(), removed = List<(Int, Entry)>()
+  for step in steps {
+    match step {
+      :add(yards) => kept.push((roster.save(none, box_of(yards)), box_of(yards)))
+      :change(pick, yards) => if not kept.is_empty() {
+        edit row = kept[Int(pick) % kept.size]
+        row.1 = box_of(yards)
+        expect roster.save(row.0, box_of(yards)) == row.0
+      }
+      :remove(pick) => if not kept.is_empty() {
+        row = kept.remove(Int(pick) % kept.size)
+        expect roster.remove(row.0) == row.1
+        removed.push(row)
+      }
+      :undo => if removed.pop() is some(row) {
+        roster.put(row.0, row.1)
+        kept.push(row)
+      }
+      :reload => roster = json.decode<Roster>(json.encode(roster))
+    }
+  }
+
+  additions = roster.nest(bare_ladder(), false).additions()
+  expect additions.size == kept.size
+  for (number, saved) in kept { expect additions.has(Thing(:addition(number), saved)) }
+}
