@@ -40,3 +40,14 @@ test "a removed entry leaves the tour, and can come back beside a newer one" {
   tour = stops(roster.nest(bare_ladder(), false))
   expect tour.map(thing => thing.entry.name) == ["Sand", "Cat", "Poodle", "School"]
 }
+
+test "among entries that are just alike, each stop leads on to another" {
+  var roster = Roster()
+  for _ in 0..3 { roster.add(entry("Triplet", "1.7", :meter, :person, :red)) }
+  ladder = roster.nest(bare_ladder(), false)
+  found = stops(ladder).filter_map(thing => stop_at(ladder, thing.id))
+  expect found.map(stop => (stop.index, stop.thing.id))
+    == [(0, :addition(3)), (1, :addition(2)), (2, :addition(1))]
+  expect found[0].neighbor == found[1].thing and found[0].next_stop == found[1].thing
+  expect found[2].neighbor?.entry.name == "A grown-up" and found[2].next_stop is none
+}
