@@ -12,6 +12,13 @@ test "text that isn't plainly one number is refused" {
   expect Amount.parse(text) fails :not_a_number
 }
 
+test "commas are read only where they mark thousands" {
+  expect Amount.parse("100,000,001") == Amount { digits: 100_000_001, exponent: 0 }
+  expect Amount.parse(
+    each(",500", "500,", "1,,000", "1,000,00", "1,0000", "1.000,5", "1e1,000")
+  ) fails :not_a_number
+}
+
 test "each other refusal says why" {
   expect Amount.parse(each("0", "0.00", "-3")) fails :not_positive
   expect Amount.parse(each("1.000000000000001", "123456789012345678901")) fails :too_many_digits

@@ -2,8 +2,9 @@
 import unicode
 import ./amount { Amount }
 import ./length { Measure, Unit }
+import ./numeral { number_in }
 import ./shapes { Color, Shape }
-import ./thing { Entry, Name, bottom, top }
+import ./thing { Entry, Name, bottom, is_in_reach, top }
 
 // Until a shape or a color is picked, it follows the name.
 pub data Draft {
@@ -79,6 +80,14 @@ pub fn Draft.of(entry: Entry) -> Draft {
 }
 
 pub fn Draft.measure(self) -> Measure {
+  claim if succeeds {
+    number_in(@number) == result.amount.number() and result.unit == @unit
+  }
+
+  claim succeeds
+    == (Amount.parse(@number) returns typed
+      and is_in_reach(Measure { amount: typed, unit: @unit }.length()))
+
   amount = Amount.parse(@number) catch misreading { fail problem_for(misreading) }
   measure = Measure { amount, unit: @unit }
   if not bottom().is_at_most(measure.length()) { fail Problem.too_small }
@@ -95,6 +104,9 @@ table problem_for(misreading: amount.Misreading) -> Problem {
 }
 
 pub fn Draft.entry(self) -> Entry {
+  claim if succeeds { result.measure == @measure() }
+  claim if succeeds and @picked_shape is some(picked) { result.shape == picked }
+
   trimmed = unicode.trim(@name)
   if trimmed.is_empty() { fail Problem.no_name }
   name = Name.of(trimmed) else fail Problem.long_name
