@@ -69,9 +69,37 @@ pub fn Length.tenfold(self) -> Length {
   Length { ticks: @ticks.mul_int(10) }
 }
 
-// The nearest float, which is for drawing and never for ordering.
+const ticks_per_meter = Unit.meter.length().ticks
+
+// The nearest float, which is for drawing and never for ordering. The library's division has no
+// claims, so its answer is checked on every call.
 pub fn Length.meters(self) -> F64 {
-  @ticks.divide_to_float(Unit.meter.length().ticks) else panic("every length fits in a float")
+  claim @rounds_to(result)
+
+  meters = @ticks.divide_to_float(ticks_per_meter) else panic("every length fits in a float")
+  if not @is_rounded_as(meters) { panic("the division didn't give the nearest float") }
+  meters
+}
+
+// Whether a float is within half of its own last bit of this length. A positive float's bits spell
+// mantissa × 2^power, and both sides are scaled up to whole numbers.
+pub spec fn Length.rounds_to(self, meters: F64) -> Bool {
+  mantissa = (1 << 52) + Int(meters.bits()) % (1 << 52)
+  power = Int(meters.bits()) / (1 << 52) - 1075
+  last_bit = big.power(10, 75) * big.power(2, power)
+  error = mantissa * last_bit - @value() * big.power(2, -power)
+  F64.smallest_normal() <= meters <= F64.max_value() and 2 * error.abs() <= last_bit
+}
+
+fn Length.is_rounded_as(self, meters: F64) -> Bool {
+  claim result == @rounds_to(meters)
+
+  if not (F64.smallest_normal() <= meters <= F64.max_value()) { return false }
+  mantissa = (1 << 52) + Int(meters.bits() % (1 << 52))
+  power = Int(meters.bits() / (1 << 52)) - 1075
+  last_bit = ticks_per_meter.shl(max(power, 0))
+  error = last_bit.mul_int(mantissa).sub(@ticks.shl(max(-power, 0)))
+  error.abs().mul_int(2).compare(last_bit) <= 0
 }
 
 // Whatever units two sizes are given in, they compare as their true lengths do.

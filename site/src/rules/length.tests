@@ -27,3 +27,24 @@ test "a length gives the nearest float in meters" {
   expect length_of("1", :femtometer).meters() == 1e-15
   expect length_of("1e22", :kilometer).meters() == 1e25
 }
+
+// The standard library reads a decimal as the nearest float too, and shares no code with `meters`.
+test "any number of meters gives the float that its digits do" (typed: Amount) {
+  expect Measure { amount: typed, unit: :meter }.length().meters()
+    == F64.from_decimal(typed.digits, typed.exponent)
+}
+
+test "every size that can be typed has a float, and no larger size has a smaller one" (
+  a: Measure,
+  b: Measure,
+) {
+  (small, large) = if a.length().is_at_most(b.length()) { (a, b) } else { (b, a) }
+  expect small.length().meters() <= large.length().meters()
+}
+
+test "the check on a float refuses those on either side of the nearest" {
+  length = length_of(each("1e-15", "0.6096", "1e25"), :meter)
+  for away in [0.0, F64.infinity()] {
+    expect not length.is_rounded_as(length.meters().nextafter(away))
+  }
+}
