@@ -1,48 +1,83 @@
 // Where things stand. The scene is one line of ground, measured in meters, with the smallest thing
 // at its left end. Each thing is about as far from that end as it's large, so a float places a
 // proton as finely as it does a galaxy.
+import ./shapes { Percent }
 import ./thing { Thing }
 
 // The gap after a thing, as a share of its size.
 const gap = 0.35
 
+// No number of things can reach past here, since the largest is then too small to change a float.
+const farthest = 1e42
+
 pub type Meters = F64 where 1e-15 <= it <= 1e25
 
 // `size` is the longest side.
-pub data Place { left: F64, width: F64, height: F64, size: Meters }
+pub type Place {
+  pub readonly left: F64,
+  pub readonly width: F64,
+  pub readonly height: F64,
+  pub readonly size: Meters,
+}
+  claim 0.0 <= @left <= farthest
+  claim 1e-18 <= @width <= 2e25 and 1e-18 <= @height <= 2e25
 
 pub fn Place.right(self) -> F64 { @left + @width }
 
+// It has the thing's size, and the sides that its shape has at that size.
+pub spec fn Place.fits(self, thing: Thing) -> Bool {
+  @size == thing.length.meters()
+    and is_share(@width, @size, thing.entry.shape.width)
+    and is_share(@height, @size, thing.entry.shape.height)
+}
+
+pub spec fn is_share(side: F64, size: F64, percent: Percent) -> Bool {
+  (100.0 * (side / size) - F64(percent)).abs() <= 1e-12
+}
+
 pub fn line_up(things: [Thing]) -> List<Place> {
   claim result.size == things.size
-  claim every i in 0..things.size { result[i].size == things[i].length.meters() }
+  claim every i in 0..things.size { result[i].fits(things[i]) }
 
   // No two things overlap, however alike their sizes are.
   claim every later in 0..result.size {
-    every earlier in 0..later { result[earlier].right() <= result[later].left }
+    every earlier in 0..later {
+      result[earlier].left + result[earlier].width <= result[later].left
+    }
   }
 
   var places = List<Place>(), left = 0.0
   for thing in things {
-    invariant left >= 0.0 and every place in places { place.right() <= left }
+    invariant 0.0 <= left <= farthest and every place in places { place.right() <= left }
 
     place = place_at(left, thing)
-    left = place.right() + gap * place.size
+    left = place.next_left()
     places.push(place)
   }
 
   places
 }
 
+fn Place.next_left(self) -> F64 {
+  claim 0.0 <= @right() <= result <= farthest
+
+  @right() + gap * @size
+}
+
+fn side_of(size: Meters, percent: Percent) -> F64 {
+  claim is_share(result, size, percent) and 1e-18 <= result <= 2e25
+
+  size * F64(percent) / 100.0
+}
+
 fn place_at(left: F64, thing: Thing) -> Place {
+  proved require 0.0 <= left <= farthest
+
+  claim result.left == left and result.fits(thing)
+
   size: Meters = thing.length.meters()
   shape = thing.entry.shape
-  Place {
-    left,
-    width: size * F64(shape.width) / 100.0,
-    height: size * F64(shape.height) / 100.0,
-    size,
-  }
+  Place { left, width: side_of(size, shape.width), height: side_of(size, shape.height), size }
 }
 
 // The power of ten of the size at a position, where 2.5 is halfway from the third place to the
