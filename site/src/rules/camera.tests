@@ -2,7 +2,7 @@ import ./examples { bare_ladder, entry }
 import ./lineup { line_up, position_of, power_at }
 import ./thing { Thing }
 
-const screen = Viewport { width: 1000.0, height: 576.0 }
+const screen = Viewport.of(1000.0, 576.0) else panic("it holds the scene")
 
 test "a close-up of any rung has it in the middle, at the same size" {
   for place in line_up(bare_ladder().rungs) {
@@ -61,4 +61,17 @@ test "a place is as wide and as tall as its shape" {
   bus = Thing(:addition(2), entry("Bus", "10", :meter, :bus, :red))
   expect line_up([child, bus]).map(place => (place.width, place.height))
     == [(0.34, 1.0), (10.0, 2.8)]
+}
+
+test "halfway through a zoom, the scale has changed by half of its powers of ten" {
+  near = Camera { center: 1.0, pixels_per_meter: 100.0 }
+  halfway = near.toward(Camera { center: 100.0, pixels_per_meter: 1.0 }, 0.5)
+  expect halfway.pixels_per_meter.is_near(10.0, 1e-9) and halfway.center.is_near(10.0, 1e-9)
+}
+
+test "a caption as wide as the stage doesn't mirror a wide shot" {
+  crowded = Viewport.of(300.0, 300.0, covered: 300.0) else panic("it holds the scene")
+  places = line_up(bare_ladder().rungs[..2])
+  bounds = wide_shot(places[0], places[1], crowded).project(places[1], crowded)
+  expect 150.0 < bounds.left < bounds.right < 300.0
 }

@@ -51,7 +51,7 @@ pub fn Row.poses(self) -> List<Pose> {
   })
 }
 
-const screen = Viewport { width: 1000.0, height: 576.0 }
+const screen = Viewport.of(1000.0, 576.0) else panic("it holds the scene")
 
 fn square(left: F64, size: F64) -> Bounds {
   Bounds { left, top: 500.0 - size, right: left + size, size }

@@ -1,5 +1,5 @@
 // Where the camera is, and what it sees.
-import ../rules/camera { Bounds, Viewport, along, close_up, wide_shot }
+import ../rules/camera { Bounds, Viewport, along, close_up, usual_viewport, wide_shot }
 import ../rules/glide { Glide, Pace }
 import ../rules/lineup { line_up, position_of, power_at }
 import ../rules/thing { Id }
@@ -9,7 +9,7 @@ import ./classroom
 pub const least_drawn = 0.3
 pub const most_drawn = 100_000.0
 
-pub var viewport = Viewport { width: 960.0, height: 576.0 }
+pub var viewport = usual_viewport
 
 // The camera's position, in rungs from the bottom. It starts at about the size of a pet.
 var climb = Glide(position_of(line_up(classroom.ladder.rungs), -0.2).round())
@@ -72,9 +72,7 @@ pub fn is_in_view(box: Bounds) -> Bool {
   least_drawn <= box.size <= most_drawn and box.right >= 0.0 and box.left <= @viewport.width
 }
 
-pub fn resize(measured: Viewport) {
-  if measured.width >= 100.0 and measured.height >= 100.0 { @viewport = measured }
-}
+pub fn resize(measured: Viewport) { @viewport = measured }
 
 fn set_travel(glide: Glide) {
   if @is_comparing {

@@ -17,7 +17,7 @@ var is_over_thing = false
 pub view Stage() {
   task measure {
     await page.watch_rect("#stage", found => if found is some(rect) {
-      scene.resize(viewport_of(rect))
+      if viewport_of(rect) is some(viewport) { scene.resize(viewport) }
     })
   }
 
@@ -65,15 +65,15 @@ pub view Stage() {
   </svg>
 }
 
-fn viewport_of(stage: page.Rect) -> Viewport {
-  var viewport = Viewport { width: stage.width, height: stage.height }
+fn viewport_of(stage: page.Rect) -> Viewport? {
+  var covered = 0.0
 
   // The caption is either over the top left of the scene, or else below it.
   if page.rect(".caption") is some(caption) and caption.overlaps(stage) {
-    viewport.covered = caption.x + caption.width - stage.x
+    covered = caption.x + caption.width - stage.x
   }
 
-  viewport
+  Viewport.of(stage.width, stage.height, covered: covered)
 }
 
 fn press(event: PointerEvent) {
