@@ -53,7 +53,7 @@ pub view Snowflake() {
     <Around count={6}>
       <path
         class="line"
-        d="M50 50V1M42 8l8 7 8-7M37 17l13 11 13-11M50 37l11.3 6.5"
+        d="M50 50V1.3M42 8l8 7 8-7M37 17l13 11 13-11M50 37l11.3 6.5"
         stroke-width="2.6"
       />
     </Around>

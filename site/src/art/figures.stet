@@ -33,7 +33,9 @@ pub view FigureLibrary() {
       <Gradients/>
       for shape in Shape.all {
         // A symbol is clipped, so no drawing can stray outside the room that it's given.
-        <symbol id="shape-{shape.name}" class="art"><Drawing shape={shape}/></symbol>
+        <symbol id="shape-{shape.name}" class="art" viewBox="0 0 {shape.width} {shape.height}">
+          <Drawing shape={shape}/>
+        </symbol>
       }
     </defs>
   </svg>

@@ -18,7 +18,7 @@ pub view Person() {
 pub view Dog() {
   <path
     class="line"
-    d="M20 42 10 24M22 52l-4 18 2 18M31 54l1 34M58 56v32M68 54l2 34"
+    d="M20 42 10 24M22 52l-4 18 2 17.7M31 54l1 33.7M58 56v31.7M68 54l2 33.7"
     stroke-width="4.5"
   />
   <path class="line" d="M20 88h4M32 88h4M58 88h4M70 88h4" stroke-width="4"/>
@@ -42,7 +42,7 @@ const poodle_puffs: List<(Int, Int, Int)> = [
 ]
 
 pub view Cat() {
-  <path class="line" d="M22 38C2 36 14 14 2.5 6" stroke-width="5.5"/>
+  <path class="line" d="M22 38C2 36 14 14 2.75 6" stroke-width="5.5"/>
   <path d="M17 44q0-16 20-15l34-1 11 10-3 35q5 1 4 5H71l-3-22-3 17q4 1 3 5H58V56l-18-1-3 18q5 1 4 5H31l-1-18-7 13q4 1 3 5H16z"/>
   <path d="M70 20 71 0l10 9h8l10-9 1 20q0 15-15 15T70 20z"/>
   <path class="shade" d="M33 29l4 14 3-14zM45 29l4 15 3-15zM57 28.5l3 13 4-13z"/>
@@ -72,7 +72,7 @@ pub view Fish() {
 pub view Bug() {
   <path
     class="ink-line"
-    d="M22 48l-6 13h-5M44 48v13h5M64 48l7 13h5M88 30q2-12 11-14M83 29q-1-12 5-18"
+    d="M22 48l-6 12.8h-5M44 48v12.8h5M64 48l7 12.8h5M88 30q2-12 10.8-14M83 29q-1-12 5-18"
     stroke-width="2.4"
   />
   <circle class="ink" cx="82" cy="39" r="13"/>

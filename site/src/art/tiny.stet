@@ -11,8 +11,8 @@ pub view Proton() {
 }
 
 pub view Nucleus() {
-  <Around count={5}><Sphere y={14.0} radius={14.0}/></Around>
-  <g class="neutral"><Around count={5}><Sphere y={86.0} radius={14.0}/></Around></g>
+  <Around count={6}><Sphere y={14.0} radius={14.0}/></Around>
+  <g class="neutral"><Around count={6}><Sphere x={14.0} radius={14.0}/></Around></g>
   <g class="neutral"><Around count={3}><Sphere y={31.0} radius={14.0}/></Around></g>
   <Around count={3}><Sphere y={66.0} radius={14.0}/></Around>
 }
@@ -37,16 +37,22 @@ pub view Water() {
 }
 
 pub view Buckyball() {
-  <circle cx="50" cy="50" r="46" opacity="0.15"/>
-  <Around count={5}>
-    <path class="line" d="M66.2 44.7 50 33V18L36 6h28L50 18M64 6 87.5 23.1" stroke-width="2"/>
-  </Around>
-  <Around count={5}>
-    <Sphere y={33.0} radius={4.5}/>
-    <Sphere y={18.0} radius={4.5}/>
-    <Sphere x={36.0} y={6.0} radius={4.0}/>
-    <Sphere x={64.0} y={6.0} radius={4.0}/>
-  </Around>
+  <g transform="translate(0 -1.75)">
+    <circle cx="50" cy="50" r="46" opacity="0.15"/>
+    <Around count={5}>
+      <path
+        class="line"
+        d="M66.2 44.7 50 33V18L36.6 6h26.8L50 18M63.4 6 87.7 23.7"
+        stroke-width="2"
+      />
+    </Around>
+    <Around count={5}>
+      <Sphere y={33.0} radius={4.5}/>
+      <Sphere y={18.0} radius={4.5}/>
+      <Sphere x={36.6} y={6.0} radius={4.0}/>
+      <Sphere x={63.4} y={6.0} radius={4.0}/>
+    </Around>
+  </g>
 }
 
 pub view Dna() {

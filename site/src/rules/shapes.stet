@@ -38,7 +38,7 @@ pub table Shape | width: Percent | height: Percent {
   wave          | 100            | 40
   atom          | 100            | 100
   water         | 100            | 84
-  buckyball     | 100            | 100
+  buckyball     | 100            | 96
   dna           | 59             | 100
   antibody      | 100            | 86
   virus         | 100            | 100
