@@ -1,5 +1,8 @@
 import test_tabs { css }
-import ./reading { add, caption_title, drawn, drawn_ratio, fill_in, listed, open_still }
+import ./reading {
+  add, caption_title, drawn, drawn_ratio, expect_drawn_as, fill_in, listed, open_still,
+}
+import ./rules/draft { offers }
 
 with test_tabs
 
@@ -95,4 +98,19 @@ test "the form's preview is at true scale too" {
   expect (box.width / car.width).is_near(6.0 / 4.5, 0.01)
     and (bus.width / box.width).is_near(2.0, 0.01)
   expect not car.overlaps(box) and not box.overlaps(bus)
+}
+
+test "each shape that the form offers is drawn at its true size, and clear of the next thing" {
+  set_time_limit(120s)
+
+  tab = open_still()
+  for offer in offers {
+    tab.click("Change A poodle")
+    tab.click(offer.shape.name)
+    tab.click("Save")
+    expect_drawn_as(tab, "A poodle", offer.shape)
+    (ours, next) = (drawn(tab, "A poodle"), drawn(tab, "A grown-up"))
+    expect (ours.size / next.size).is_near(75.0 / 170.0, 1e-9)
+    expect ours.left + ours.size * F64(offer.shape.width) / 100.0 < next.left
+  }
 }

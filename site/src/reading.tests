@@ -1,5 +1,6 @@
 // Helpers that read the scene back from what the page has drawn.
 import test_tabs { BrowserTab, css, open_blank_tab }
+import ./rules/shapes { Shape }
 
 // Opens the page with its animations off, so that every move ends at once.
 pub fn open_still(address: Str = "/", browser: Str = "tab") -> BrowserTab {
@@ -22,6 +23,20 @@ pub fn drawn(tab: BrowserTab, name: Str) -> Drawn {
 
 pub fn drawn_ratio(tab: BrowserTab, name: Str, other: Str) -> F64 {
   drawn(tab, name).size / drawn(tab, other).size
+}
+
+// test/drawings.mjs shows that a symbol's paint fills its viewBox. This shows that the thing uses
+// that symbol, unstretched, and stands on the ground.
+pub fn expect_drawn_as(tab: BrowserTab, name: Str, shape: Shape) {
+  room = "[width='{shape.width}'][height='{shape.height}']"
+  expect tab.attribute(css(".thing[data-name=\"{name}\"] > use{room}"), "href")
+    == "#shape-{shape.name}"
+  expect tab.attribute(css("#shape-{shape.name}"), "viewBox") == "0 0 {shape.width} {shape.height}"
+
+  box = drawn(tab, name)
+  ground =
+    tab.attribute(css("#stage > rect[height='1']"), "y")?.to_float() else panic("it has a ground")
+  expect (box.top + box.size * F64(shape.height) / 100.0).is_near(ground, 1e-6)
 }
 
 pub fn caption_title(tab: BrowserTab) -> Text { tab.texts(css(".caption h2")).join("") }

@@ -1,6 +1,6 @@
 import test_tabs { css, open_tab, wait }
 import ./rules/examples { bare_ladder }
-import ./reading { add, caption_title, drawn, drawn_ratio, figure, open_still }
+import ./reading { add, caption_title, drawn, drawn_ratio, expect_drawn_as, figure, open_still }
 
 with test_tabs
 
@@ -84,9 +84,10 @@ test "each example is drawn as large as its size says, and clear of the one befo
     (small, large) = (drawn(tab, smaller.entry.name), drawn(tab, larger.entry.name))
     expect (large.size / small.size).is_near(larger.length.meters() / smaller.length.meters(), 1e-9)
     expect small.left + small.size * F64(smaller.entry.shape.width) / 100.0 < large.left
+    expect_drawn_as(tab, larger.entry.name, larger.entry.shape)
 
-    // A drawing is clipped to its room, so it can only be wrong by not filling that. Its bounding
-    // box leaves out the width of the pen, which is 11% of the antibody.
+    // A bounding box leaves out the width of the pen, which is 11% of the antibody. The paint
+    // itself is measured by test/drawings.mjs.
     painted = tab.bounding_box(figure(larger.entry.name))
     longest_side = if larger.entry.shape.is_tall() { painted.height } else { painted.width }
     expect longest_side >= 0.88 * large.size
