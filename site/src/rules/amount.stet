@@ -46,10 +46,7 @@ fn without_commas(whole: Str) -> Text? {
   claim (result is none) == (whole.has(',') and not marks_thousands(whole))
   claim if result is some(figures) { figures.bytes == whole.bytes.filter(c => c != ',') }
 
-  (first, some(rest)) = whole.cut(',') else {
-    proof filter_all(whole.bytes, c => c != ',')
-    return whole
-  }
+  (first, some(rest)) = whole.cut(',') else return whole
 
   proof first_comma(whole, first.size)
   proof groups_of_three(rest)

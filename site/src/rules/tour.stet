@@ -93,9 +93,4 @@ proof fn only_appearance(things: [Thing], index: Size) {
   require index < things.size, appearances(things, things[index].id) == 1
 
   claim every earlier in 0..index { things[earlier].id != things[index].id }
-
-  spec id = things[index].id
-  count_join(things[..index], things[index..], thing => thing.id == id)
-  count_range(things[..index], thing => thing.id == id)
-  count_range(things[index..], thing => thing.id == id)
 }

@@ -52,27 +52,11 @@ proof fn first_comma(text: [u8], at: Size) {
 
   claim has_comma_every_fourth(text)
     == (at <= 3 and rest.size % 4 == 3 and has_comma_every_fourth(rest))
-
-  if has_comma_every_fourth(text) {
-    prove rest.size % 4 == 3
-    prove at <= 3 or text[at - 4] != ','
-    prove every i in 0..rest.size { rest[i] == text[at + 1 + i] }
-    prove has_comma_every_fourth(rest)
-  } else {
-    prove every i in at + 1..text.size { text[i] == rest[i - at - 1] }
-  }
 }
 
 proof fn groups_of_three(text: [u8]) {
   claim text.parts(',').all(group => group.size == 3)
     == (text.size % 4 == 3 and has_comma_every_fourth(text))
 
-  if text.find(',') is some(at) {
-    groups_of_three(text[at + 1..])
-    first_comma(text, at)
-    prove text.parts(',') == [text[..at]] + text[at + 1..].parts(',')
-  } else {
-    parts_one(text, ',')
-    prove text.size < 4 or text[text.size - 4] != ','
-  }
+  if text.find(',') is some(at) { groups_of_three(text[at + 1..]) }
 }
