@@ -1,6 +1,5 @@
 // Turns places in meters into boxes in pixels. One scale serves for everything on the screen.
-import ./lineup { Place, between, line_up }
-import ./thing { Thing }
+import ./lineup { Place, between }
 
 // The height of the strip of ground, where the labels go.
 const ground_depth = 76.0
