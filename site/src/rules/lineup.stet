@@ -26,6 +26,8 @@ pub fn Place.right(self) -> F64 { @left + @width }
 
 // It has the thing's size, and the sides that its shape has at that size.
 pub spec fn Place.fits(self, thing: Thing) -> Bool {
+  opaque
+
   @size == thing.length.meters()
     and is_share(@width, @size, thing.entry.shape.width)
     and is_share(@height, @size, thing.entry.shape.height)
@@ -47,11 +49,14 @@ pub fn line_up(things: [Thing]) -> List<Place> {
   }
 
   var places = List<Place>(), left = 0.0
-  for thing in things {
+  for at, thing in things {
+    invariant places.size == at and every i in 0..at { places[i].fits(things[i]) }
     invariant 0.0 <= left <= farthest and every place in places { place.right() <= left }
 
     place = place_at(left, thing)
+    prove every earlier in places { earlier.right() <= place.left }
     left = place.next_left()
+    prove every earlier in places { earlier.right() <= left }
     places.push(place)
   }
 
@@ -59,7 +64,7 @@ pub fn line_up(things: [Thing]) -> List<Place> {
 }
 
 fn Place.next_left(self) -> F64 {
-  claim 0.0 <= @right() <= result <= farthest
+  claim @left <= @right() <= result <= farthest
 
   @right() + gap * @size
 }
