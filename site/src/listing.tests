@@ -46,3 +46,13 @@ test "an example comes back to fill the stretch that a removed thing leaves" {
   tab.click("Remove A poodle")
   expect listed(tab).join(", ").contains("An apple, A soccer ball, A grown-up")
 }
+
+test "Undo doesn't erase what another tab has saved since" {
+  (first, second) = (open_still(), open_still())
+  first.click("Change A poodle")
+  first.type("Name", "Rex")
+  second.click("Remove A poodle")
+  first.click("Save")
+  second.click("Undo")
+  expect listed(first) == ["A grain of sand", "Rex", "Our school"]
+}
