@@ -29,8 +29,7 @@ pub fn Roster.add(edit self, entry: Entry) -> ignorable Int {
   @next_number - 1
 }
 
-// Changes an entry, or brings back one that was removed.
-pub fn Roster.put(edit self, number: Int, entry: Entry) {
+fn Roster.put(edit self, number: Int, entry: Entry) {
   claim @entries.get(number) == entry
   claim differs_only_at(self, old self, number)
 
@@ -53,6 +52,17 @@ pub fn Roster.remove(edit self, number: Int) -> Entry? {
   claim differs_only_at(self, old self, number)
 
   @entries.swap_remove(number)
+}
+
+// Brings back an entry that was removed.
+pub fn Roster.restore(edit self, number: Int, entry: Entry) {
+  claim if not (old @entries).has(number) { @entries.get(number) == entry }
+  claim differs_only_at(self, old self, number)
+
+  // Undo never takes away anything that's saved, whatever has happened since the removal.
+  claim every other, saved in old @entries { @entries.get(other) == saved }
+
+  @put(number, entry)
 }
 
 // How many of these things have this id.

@@ -24,7 +24,7 @@ test "after any edits, the ladder has just the entries that a plain list has" (s
         removed.push(row)
       }
       :undo => if removed.pop() is some(row) {
-        roster.put(row.0, row.1)
+        roster.restore(row.0, row.1)
         kept.push(row)
       }
       :reload => roster = json.decode<Roster>(json.encode(roster))

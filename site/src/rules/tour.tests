@@ -36,7 +36,7 @@ test "a removed entry leaves the tour, and can come back beside a newer one" {
   roster.add(entry("Cat", "46", :centimeter, :cat, :gray))
   expect stop_at(roster.nest(bare_ladder(), false), :addition(3)) is none
 
-  roster.put(3, poodle)
+  roster.restore(3, poodle)
   tour = stops(roster.nest(bare_ladder(), false))
   expect tour.map(thing => thing.entry.name) == ["Sand", "Cat", "Poodle", "School"]
 }

@@ -51,7 +51,7 @@ pub action remove(numbers: List<Int>) {
   what = if removed.size == 1 { mid_sentence(first.name) } else { "{removed.size} things" }
   if await toasts.show_with_button("Removed {what}.", "Undo") {
     @saved.change(roster => {
-      for (number, old_entry) in removed { roster.put(number, old_entry) }
+      for (number, old_entry) in removed { roster.restore(number, old_entry) }
     })
   }
 }
