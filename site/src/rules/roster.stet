@@ -62,7 +62,7 @@ pub fn Roster.restore(edit self, number: Int, entry: Entry) {
   // Undo never takes away anything that's saved, whatever has happened since the removal.
   claim every other, saved in old @entries { @entries.get(other) == saved }
 
-  @put(number, entry)
+  if not @entries.has(number) { @put(number, entry) }
 }
 
 // How many of these things have this id.
