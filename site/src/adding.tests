@@ -114,3 +114,14 @@ test "each shape that the form offers is drawn at its true size, and clear of th
     expect ours.left + ours.size * F64(offer.shape.width) / 100.0 < next.left
   }
 }
+
+test "a new name in one tab doesn't undo a new size from another" {
+  (first, second) = (open_still(), open_still())
+  first.click("Change A poodle")
+  first.type("Name", "Rex")
+  second.click("Change A poodle")
+  second.type("Longest side", "60")
+  second.click("Save")
+  first.click("Save")
+  expect second.texts(css("aside li"))[1] == "Rex 60 cm"
+}
