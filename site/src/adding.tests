@@ -1,8 +1,11 @@
-import test_tabs { css }
+import json
+import test_tabs { BrowserTab, css }
 import ./reading {
   add, caption_title, drawn, drawn_ratio, expect_drawn_as, fill_in, listed, open_still,
 }
 import ./rules/draft { offers }
+import ./rules/examples { entry }
+import ./rules/roster { Roster }
 
 with test_tabs
 
@@ -124,4 +127,43 @@ test "a new name in one tab doesn't undo a new size from another" {
   second.click("Save")
   first.click("Save")
   expect second.texts(css("aside li"))[1] == "Rex 60 cm"
+}
+
+type Field = name | size | shape | color
+
+// A size's number and unit go together, since one tab's 2 with the other's meters is nobody's size.
+fn retype(tab: BrowserTab, field: Field, is_late: Bool) {
+  match field {
+    :name => tab.type("Name", if is_late { "Rex" } else { "Fifi" })
+    :size => if is_late { tab.type("Longest side", "2") } else { tab.type("Unit", "meters") }
+    :shape => tab.click(if is_late { "cat" } else { "fish" })
+    :color => tab.click(if is_late { "blue" } else { "pink" })
+  }
+}
+
+test "a save changes what was changed in its form, and keeps the rest of the newest entry" {
+  set_time_limit(120s)
+
+  (early, late) = (each(Field.all), each(Field.all))
+  (first, second) = (open_still(), open_still())
+  for tab in [first, second] { tab.click("Change A poodle") }
+  retype(first, early, false)
+  retype(second, late, true)
+  for tab in [first, second] { tab.click("Save") }
+
+  var expected = entry("A poodle", "75", :centimeter, :dog, :white)
+  for (field, typed) in [
+    (early, entry("Fifi", "75", :meter, :fish, :pink)),
+    (late, entry("Rex", "2", :centimeter, :cat, :blue)),
+  ] {
+    match field {
+      :name => expected.name = typed.name
+      :size => expected.measure = typed.measure
+      :shape => expected.shape = typed.shape
+      :color => expected.color = typed.color
+    }
+  }
+
+  saved = json.decode<Roster>(first.stored(:local, "roster") else panic("it has been saved"))
+  expect saved.entries.get(1) == expected
 }
