@@ -144,9 +144,18 @@ fn retype(tab: BrowserTab, field: Field, is_late: Bool) {
 test "a save changes what was changed in its form, and keeps the rest of the newest entry" {
   set_time_limit(120s)
 
-  (early, late) = (each(Field.all), each(Field.all))
   (first, second) = (open_still(), open_still())
-  for tab in [first, second] { tab.click("Change A poodle") }
+  for early in Field.all {
+    for late in Field.all { expect_both_kept(first, early, second, late) }
+  }
+}
+
+fn expect_both_kept(first: BrowserTab, early: Field, second: BrowserTab, late: Field) {
+  for tab in [first, second] {
+    tab.store(:local, "roster", none)
+    tab.click("Change A poodle")
+  }
+
   retype(first, early, false)
   retype(second, late, true)
   for tab in [first, second] { tab.click("Save") }

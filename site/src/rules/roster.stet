@@ -37,14 +37,35 @@ fn Roster.put(edit self, number: Int, entry: Entry) {
   @next_number = max(@next_number, number + 1)
 }
 
-pub fn Roster.save(edit self, number: Int?, entry: Entry) -> Int {
-  claim if number is some(given) { result == given } else { result >= old @next_number }
-  claim @entries.get(result) == entry
-  claim differs_only_at(self, old self, result)
+// An entry as it was when its form was opened. Another tab may have changed or removed it since.
+pub data Original { number: Int, entry: Entry }
 
-  existing = number else return @add(entry)
-  @put(existing, entry)
-  existing
+// Saves what was changed from the original, or with none, adds an entry.
+pub fn Roster.save(edit self, original: Original?, typed: Entry) -> Int {
+  claim if original is some(opened) { result == opened.number } else { result >= old @next_number }
+  claim differs_only_at(self, old self, result)
+  claim @entries.get(result)
+    == if original is some(opened) and (old @entries).get(result) is some(newest) {
+      merged(opened.entry, typed, newest)
+    } else {
+      typed
+    }
+
+  opened = original else return @add(typed)
+  @put(opened.number, merged(opened.entry, typed, @entries.get(opened.number) else opened.entry))
+  opened.number
+}
+
+fn merged(opened: Entry, typed: Entry, newest: Entry) -> Entry {
+  claim if newest == opened { result == typed }
+  claim if typed == opened { result == newest }
+
+  Entry {
+    name: if typed.name == opened.name { newest.name } else { typed.name },
+    measure: if typed.measure == opened.measure { newest.measure } else { typed.measure },
+    shape: if typed.shape == opened.shape { newest.shape } else { typed.shape },
+    color: if typed.color == opened.color { newest.color } else { typed.color },
+  }
 }
 
 pub fn Roster.remove(edit self, number: Int) -> Entry? {

@@ -15,8 +15,8 @@ test "after any edits, the ladder has just the entries that a plain list has" (s
       :add(yards) => kept.push((roster.save(none, box_of(yards)), box_of(yards)))
       :change(pick, yards) => if not kept.is_empty() {
         edit row = kept[Int(pick) % kept.size]
+        expect roster.save(Original { number: row.0, entry: row.1 }, box_of(yards)) == row.0
         row.1 = box_of(yards)
-        expect roster.save(row.0, box_of(yards)) == row.0
       }
       :remove(pick) => if not kept.is_empty() {
         row = kept.remove(Int(pick) % kept.size)

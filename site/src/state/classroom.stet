@@ -3,7 +3,7 @@ import storage
 import widgets/toasts
 import ../rules/examples { bare_ladder, entry }
 import ../rules/ladder { Ladder }
-import ../rules/roster { Roster }
+import ../rules/roster { Original, Roster }
 import ../rules/thing { Entry, Id }
 import ../rules/wording { mid_sentence }
 
@@ -30,15 +30,15 @@ fn first_roster() -> Roster {
   roster
 }
 
-// Saves the entry under its number, or else under a new one, and returns that.
-pub fn save(number: Int?, typed: Entry) -> Int {
-  @saved.change(roster => roster.save(number, typed))
+// Saves the entry under its original's number, or else under a new one, and returns that.
+pub fn save(original: Original?, typed: Entry) -> Int {
+  @saved.change(roster => roster.save(original, typed))
 }
 
 // The ladder as it would be after that save, and the entry's id there.
-pub fn try_out(number: Int?, typed: Entry) -> (Ladder, Id) {
+pub fn try_out(original: Original?, typed: Entry) -> (Ladder, Id) {
   var trial = copy @saved.value
-  id = Id.addition(trial.save(number, typed))
+  id = Id.addition(trial.save(original, typed))
   (ladder_for(trial), id)
 }
 

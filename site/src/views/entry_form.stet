@@ -3,6 +3,7 @@ import widgets/dialog
 import ../art/figures { Thumbnail }
 import ../rules/draft { Draft, Problem, offers }
 import ../rules/length { Unit }
+import ../rules/roster { Original }
 import ../rules/shapes { Color }
 import ../rules/thing { Entry }
 import ../state/classroom
@@ -13,8 +14,8 @@ var is_open = false
 var typed = Draft {}
 var has_tried = false
 
-// The number of the entry that's being changed, or none for a new one.
-var editing: Int? = none
+// The entry that's being changed, or none for a new one.
+var editing: Original? = none
 
 live problem = if @has_tried { problem_with(@typed) } else { none }
 
@@ -30,7 +31,8 @@ pub fn open_new() {
 }
 
 pub fn open_existing(number: Int, entry: Entry) {
-  (@is_open, @has_tried, @editing, @typed) = (true, false, number, Draft.of(entry))
+  @editing = Original { number, entry }
+  (@is_open, @has_tried, @typed) = (true, false, Draft.of(entry))
 }
 
 fn finish() { (@is_open, @typed) = (false, Draft {}) }
