@@ -22,3 +22,41 @@ test "a half-made change is still there after its form is closed by accident" {
   tab.click("Change A poodle")
   expect tab.value("Name") == "Rex"
 }
+
+table Form | button: Str         | first_size: Str {
+  new      | "Add a thing"       | ""
+  poodle   | "Change A poodle"   | "75"
+  school   | "Change Our school" | "90"
+}
+
+type Ending = close | cancel | save
+type Visits = List<(Form, Ending)> where it.size <= 6
+
+test "each form keeps what was typed in it, until that's saved or canceled" (visits: Visits) {
+  set_time_limit(120s)
+
+  tab = open_still()
+  var saved = Map.of(Form.all, form => (form, "{form.first_size}"))
+  var shown = copy saved
+  for turn, (form, ending) in visits {
+    tab.click(form.button)
+    expect tab.value("Longest side") == shown[form]
+    size = "{turn + 1}"
+    if form == :new { tab.type("Name", "Thing {size}") }
+    tab.type("Longest side", size)
+    match ending {
+      :close => tab.press("escape")
+      :cancel => tab.click("Cancel")
+      :save => tab.press("enter")
+    }
+
+    if ending == :save and form != :new { saved[form] = size }
+    shown[form] = if ending == :close { size } else { saved[form] }
+  }
+
+  for form, size in shown {
+    tab.click(form.button)
+    expect tab.value("Longest side") == size
+    tab.press("escape")
+  }
+}
