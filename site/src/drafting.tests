@@ -30,15 +30,26 @@ table Form | button: Str         | first_size: Str {
 }
 
 type Ending = close | cancel | save
-type Visits = List<(Form, Ending)> where it.size <= 6
 
-test "each form keeps what was typed in it, until that's saved or canceled" (visits: Visits) {
+// Each form is left half typed across each kind of visit to each form.
+fn visits() -> List<(Form, Ending)> {
+  var all = List<(Form, Ending)>()
+  for waiting in Form.all {
+    for other in Form.all {
+      for ending in Ending.all { all += [(waiting, Ending.close), (other, ending)] }
+    }
+  }
+
+  all
+}
+
+test "each form keeps what was typed in it, until that's saved or canceled" {
   set_time_limit(120s)
 
   tab = open_still()
   var saved = Map.of(Form.all, form => (form, "{form.first_size}"))
   var shown = copy saved
-  for turn, (form, ending) in visits {
+  for turn, (form, ending) in visits() {
     tab.click(form.button)
     expect tab.value("Longest side") == shown[form]
     size = "{turn + 1}"
@@ -59,4 +70,15 @@ test "each form keeps what was typed in it, until that's saved or canceled" (vis
     expect tab.value("Longest side") == size
     tab.press("escape")
   }
+}
+
+test "a form that was only looked at opens next time on the newest entry" {
+  (first, second) = (open_still(), open_still())
+  first.click("Change A poodle")
+  first.press("escape")
+  second.click("Change A poodle")
+  second.type("Longest side", "60")
+  second.click("Save")
+  first.click("Change A poodle")
+  expect first.value("Longest side") == "60"
 }

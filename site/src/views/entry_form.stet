@@ -17,6 +17,9 @@ var has_tried = false
 // The entry that's being changed, or none for a new one.
 var editing: Original? = none
 
+// A stray click can close the dialog, so each half-typed form waits here, by its entry's number.
+var unfinished = Map<Int?, (Original?, Draft)>()
+
 live problem = if @has_tried { problem_with(@typed) } else { none }
 
 fn problem_with(unchecked: Draft) -> Problem? {
@@ -24,24 +27,29 @@ fn problem_with(unchecked: Draft) -> Problem? {
   none
 }
 
-// A new entry that was left half typed is still there, since a stray click can close the dialog.
-pub fn open_new() {
-  if @editing is not none { @typed = Draft {} }
-  (@is_open, @has_tried, @editing) = (true, false, none)
+pub fn open_new() { open(none) }
+
+pub fn open_existing(number: Int, entry: Entry) { open(Original { number, entry }) }
+
+fn open(original: Original?) {
+  (@editing, @typed) = @unfinished.swap_remove(original?.number) else (original, untouched(original))
+  (@is_open, @has_tried) = (true, false)
 }
 
-pub fn open_existing(number: Int, entry: Entry) {
-  @editing = Original { number, entry }
-  (@is_open, @has_tried, @typed) = (true, false, Draft.of(entry))
+fn untouched(original: Original?) -> Draft {
+  if original is some(opened) { Draft.of(opened.entry) } else { Draft {} }
 }
 
-fn finish() { (@is_open, @typed) = (false, Draft {}) }
+fn set_aside() {
+  if @typed != untouched(@editing) { @unfinished[@editing?.number] = (@editing, @typed) }
+  @is_open = false
+}
 
 fn submit() {
   @has_tried = true
   entry = @typed.entry() catch _ { return }
   number = classroom.save(@editing, entry)
-  finish()
+  @is_open = false
   scene.visit(:addition(number))
 }
 
@@ -49,7 +57,7 @@ pub view EntryForm() {
   live title = if @editing is none { "Add a thing of your own" } else { "Change this thing" }
 
   if @is_open {
-    <dialog.Dialog aria-label={@title} on.close={@is_open = false}>
+    <dialog.Dialog aria-label={@title} on.close={set_aside()}>
       <form on.submit={submit()}>
         <h2>{@title}</h2>
         <Fields/>
@@ -60,7 +68,7 @@ pub view EntryForm() {
           <Preview typed={@typed} replaces={@editing}/>
         }
         <footer>
-          <button type="button" class="ghost" on.click={finish()}>"Cancel"</button>
+          <button type="button" class="ghost" on.click={@is_open = false}>"Cancel"</button>
           <button class="primary">
             if @editing is none { "Put it on the ladder" } else { "Save" }
           </button>
