@@ -1,5 +1,7 @@
 import test_tabs { BrowserTab }
 import ./reading { add, listed, open_still }
+import ./rules/examples { entry }
+import ./rules/link { pack }
 
 with test_tabs
 
@@ -36,4 +38,15 @@ test "a broken link says so, and changes nothing" {
   expect tab.is_visible("This link can't be read")
   tab.click("Close")
   expect listed(tab).size == 3 and tab.address() == "/"
+}
+
+test "a link brings both of two twins to a student who has one" {
+  poodle = entry("A poodle", "75", :centimeter, :dog, :white)
+  student = open_still(address: "/#{pack([poodle, poodle])}")
+  student.click(each("Add to mine", "Replace mine"))
+  expect listed(student).count(name => name == "A poodle") == 2
+
+  student.visit("/#{pack([poodle])}")
+  student.click("Replace mine")
+  expect listed(student) == ["A poodle"]
 }
