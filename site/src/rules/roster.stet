@@ -86,6 +86,21 @@ pub fn Roster.restore(edit self, number: Int, entry: Entry) {
   if not @entries.has(number) { @put(number, entry) }
 }
 
+// Adds those of someone else's entries that aren't here already.
+pub fn Roster.receive(edit self, shared: [Entry]) {
+  claim every number, saved in old @entries { @entries.get(number) == saved }
+
+  ours = @entries.values()
+  for offered in shared {
+    if not ours.has(offered) { @add(offered) }
+  }
+}
+
+// The numbers of the entries that aren't among these.
+pub fn Roster.surplus(self, shared: [Entry]) -> List<Int> {
+  @entries.keys().filter(number => not shared.has(@entries[number]))
+}
+
 // How many of these things have this id.
 pub spec fn appearances(things: [Thing], id: Id) -> Int { things.count(thing => thing.id == id) }
 

@@ -35,3 +35,23 @@ test "after any edits, the ladder has just the entries that a plain list has" (s
   expect additions.size == kept.size
   for (number, saved) in kept { expect additions.has(Thing(:addition(number), saved)) }
 }
+
+fn boxes_in(roster: Roster, yards: Yards) -> Int {
+  roster.entries.count((_, saved) => saved == box_of(yards))
+}
+
+test "a link makes up just what's missing, and replacing leaves just what it has" (
+  ours: List<Yards>,
+  theirs: List<Yards>,
+  yards: Yards,
+) {
+  var roster = Roster()
+  for size in ours { roster.add(box_of(size)) }
+  shared = theirs.map(box_of)
+  (had, sent) = (ours.count(size => size == yards), theirs.count(size => size == yards))
+  roster.receive(shared)
+  expect boxes_in(roster, yards) == max(had, sent)
+
+  for number in roster.surplus(shared) { _ = roster.remove(number) }
+  expect boxes_in(roster, yards) == sent
+}

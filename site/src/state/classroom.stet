@@ -56,16 +56,7 @@ pub action remove(numbers: List<Int>) {
   }
 }
 
-// Adds those of someone else's entries that aren't here already.
 pub fn receive(shared: List<Entry>, replaces: Bool) {
-  fresh = shared.filter(offered => not @entries.has(offered))
-  @saved.change(roster => {
-    for offered in fresh { roster.add(offered) }
-  })
-
-  if replaces {
-    remove(
-      @saved.value.entries.keys().filter(number => not shared.has(@saved.value.entries[number]))
-    )
-  }
+  @saved.change(roster => roster.receive(shared))
+  if replaces { remove(@saved.value.surplus(shared)) }
 }
