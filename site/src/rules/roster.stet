@@ -90,15 +90,22 @@ pub fn Roster.restore(edit self, number: Int, entry: Entry) {
 pub fn Roster.receive(edit self, shared: [Entry]) {
   claim every number, saved in old @entries { @entries.get(number) == saved }
 
-  ours = @entries.values()
+  var ours = @entries.values()
   for offered in shared {
-    if not ours.has(offered) { @add(offered) }
+    if not pair_off(edit ours, offered) { @add(offered) }
   }
 }
 
 // The numbers of the entries that aren't among these.
 pub fn Roster.surplus(self, shared: [Entry]) -> List<Int> {
-  @entries.keys().filter(number => not shared.has(@entries[number]))
+  var theirs: List<Entry> = copy shared
+  @entries.keys().filter(number => not pair_off(edit theirs, @entries[number]))
+}
+
+// Takes out one entry that's just like this, if there is one, so that it can't stand for two twins.
+fn pair_off(edit unpaired: List<Entry>, entry: Entry) -> Bool {
+  unpaired.remove(unpaired.find(entry) else return false)
+  true
 }
 
 // How many of these things have this id.
