@@ -31,9 +31,10 @@ test "after any edits, the ladder has just the entries that a plain list has" (s
     }
   }
 
-  additions = roster.nest(bare_ladder(), false).additions()
-  expect additions.size == kept.size
-  for (number, saved) in kept { expect additions.has(Thing(:addition(number), saved)) }
+  // They go up in size, with the newest first among equals, whatever has come and gone.
+  kept.sort_by(((number, saved)) => (saved.measure.amount.digits, -number))
+  expect roster.nest(bare_ladder(), false).additions().map(thing => (thing.id, thing.entry))
+    == kept.map(((number, saved)) => (Id.addition(number), saved))
 }
 
 fn boxes_in(roster: Roster, yards: Yards) -> Int {
