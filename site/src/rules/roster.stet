@@ -130,7 +130,9 @@ pub fn Roster.nest(self, examples: Ladder, is_sparse: Bool) -> Ladder {
   ladder
 }
 
-fn Roster.things(self) -> List<Thing> {
+// The oldest comes first. That settles ties on the ladder, and a removal would shuffle the Map's
+// order.
+pub fn Roster.things(self) -> List<Thing> {
   claim every number: Int {
     appearances(result, :addition(number)) == if @entries.has(number) { 1 } else { 0 }
   }
@@ -142,5 +144,5 @@ fn Roster.things(self) -> List<Thing> {
   var things = List<Thing>()
   for number, entry in @entries { things.push(Thing(:addition(number), entry)) }
 
-  things
+  things.sorted_by(thing => thing.id.number())
 }

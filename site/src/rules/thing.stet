@@ -28,6 +28,12 @@ pub Entry is Json
 
 pub type Id = example(Int) | addition(Int)
 
+pub fn Id.number(self) -> Int {
+  match self {
+    :example(number) | :addition(number) => number
+  }
+}
+
 pub type Thing {
   pub readonly id: Id,
   pub readonly entry: Entry,
