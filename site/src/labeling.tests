@@ -1,0 +1,35 @@
+import test_tabs { BrowserTab, css }
+import ./reading { add, compare_with, open_still }
+
+with test_tabs
+
+// On a phone, five children of one height stand closer together than their names are wide.
+fn open_on_classmates() -> BrowserTab {
+  tab = open_still()
+  tab.resize(360, 740)
+  for name in ["Eve", "Dee", "Cat", "Bea", "Ann"] {
+    add(tab, "{name}, our student", "130", "centimeters")
+  }
+
+  tab.click("Go to Cat, our student")
+  tab
+}
+
+test "on a phone, the child in the middle of a row has her own label" {
+  tab = open_on_classmates()
+  expect tab.texts(css(".label[opacity='1'] .name")).has("Cat, our student")
+}
+
+test "on a phone, both labels of a comparison can be read" {
+  (part, whole, meters) =
+    each(("Ant", "Tower", "90"), ("Our smallest ant", "All we can see", "1e25"))
+  tab = open_still()
+  tab.resize(360, 740)
+  add(tab, part, "4", "millimeters")
+  add(tab, whole, meters, "meters")
+  compare_with(tab, part)
+  for line in [".label .name", ".label .size"] {
+    [right, left] = tab.bounding_boxes(css(line)) else panic("there are two labels")
+    expect 0.0 <= left.x and left.x + left.width < right.x and right.x + right.width <= 360.0
+  }
+}
