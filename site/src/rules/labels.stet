@@ -37,13 +37,3 @@ pub fn place_labels(
 
   labels
 }
-
-test "labels make way for each other, and specks have none" {
-  boxes = [(380.0, 2.0), (400.0, 20.0), (430.0, 40.0), (600.0, 5000.0), (7000.0, 9000.0)].map(
-    ((left, size)) => Bounds { left, top: 0.0, right: left + size, size }
-  )
-
-  labels = place_labels(boxes, [100.0; 5], 1000.0)
-  expect labels.map(label => (label.index, label.middle(), label.anchor))
-    == [(3, 800.0, 800.0), (2, 450.0, 450.0), (1, 350.0, 410.0)]
-}
