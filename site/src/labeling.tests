@@ -21,12 +21,16 @@ test "on a phone, the child in the middle of a row has her own label" {
 }
 
 test "on a phone, both labels of a comparison can be read" {
-  (part, whole, meters) =
-    each(("Ant", "Tower", "90"), ("Our smallest ant", "All we can see", "1e25"))
+  (part, small, whole, large) = each(
+    ("Ant", "0.004", "Tower", "90"),
+    ("Our smallest ant", "0.004", "All we can see", "1e25"),
+    ("Half of it", "5e24", "All we can see", "1e25"),
+  )
+
   tab = open_still()
   tab.resize(360, 740)
-  add(tab, part, "4", "millimeters")
-  add(tab, whole, meters, "meters")
+  add(tab, part, small, "meters")
+  add(tab, whole, large, "meters")
   compare_with(tab, part)
   for line in [".label .name", ".label .size"] {
     [right, left] = tab.bounding_boxes(css(line)) else panic("there are two labels")

@@ -9,7 +9,7 @@ test "labels make way for each other, and specks have none" {
     ((left, size)) => Bounds { left, top: 0.0, right: left + size, size }
   )
 
-  labels = place_labels(boxes, [100.0; 5], 1000.0)
+  labels = place_labels(boxes, [100.0; 5], 1000.0, 2.0)
   expect labels.map(label => (label.index, label.middle(), label.anchor))
     == [(3, 800.0, 800.0), (2, 450.0, 450.0), (1, 350.0, 410.0)]
 }
@@ -29,7 +29,7 @@ fn labels_at(crowd: Crowd, screen_width: ScreenWidth, position: F64) -> List<Lab
   viewport = Viewport.of(F64(screen_width), 340.0) else panic("it holds the scene")
   lens = along(places.map(place => close_up(place, viewport)), position)
   boxes = places.map(place => lens.project(place, viewport))
-  place_labels(boxes, sorted.map(member => F64(member.2)), viewport.width)
+  place_labels(boxes, sorted.map(member => F64(member.2)), viewport.width, position)
 }
 
 test "the thing in view has its label under it, and no labels overlap" (
@@ -45,4 +45,11 @@ test "the thing in view has its label under it, and no labels overlap" (
 
     for i in 1..labels.size { expect labels[i].right <= labels[i - 1].left }
   }
+}
+
+test "the labels don't jump as the next thing becomes the nearest" {
+  crowd: Crowd = List.filled(9, (13, Shape.person, 150))
+  (before, after) = (labels_at(crowd, 360, 4.499), labels_at(crowd, 360, 4.501))
+  expect before.size == after.size and before.size > 0
+  for i, label in before { expect label.left.is_near(after[i].left, 1.0) }
 }

@@ -48,7 +48,7 @@ live steps_per_rung = if @is_comparing {
 }
 
 live travel = if @is_comparing { @spread } else { @climb }
-live position = @travel.value / @steps_per_rung
+pub live position = @travel.value / @steps_per_rung
 live widening = if @is_comparing { 0.0 } else { @pull_back.value }
 
 pub live has_arrived = @travel.value.is_near(@travel.goal, 0.05)

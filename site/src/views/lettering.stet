@@ -7,8 +7,10 @@ import ../rules/wording { round_down }
 import ../state/scene
 import ../state/units
 
-// Text isn't measured, so this is a generous width for one letter, in pixels.
-const letter_width = 8.2
+// Text isn't measured, so these widths are generous. They're in pixels.
+const name_letter_width = 8.2
+const size_letter_width = 6.6
+const excuse_width = 115.0
 
 data Wording { name: Text, size: Text }
 
@@ -26,8 +28,10 @@ fn word(thing: Thing, most_letters: Int) -> Wording {
   Wording { name, size: units.text(thing.length) }
 }
 
+// In a comparison, an excuse may take the place of the size.
 fn Wording.width(self) -> F64 {
-  letter_width * F64(max(@name.char_count(), @size.char_count()) + 2)
+  width = max(name_letter_width * F64(@name.char_count() + 2), size_letter_width * F64(@size.char_count() + 2))
+  if scene.is_comparing { max(width, excuse_width) } else { width }
 }
 
 // Why a thing of this many pixels has a label but no picture.
@@ -47,6 +51,7 @@ pub view Labels() {
       scene.bounds,
       @widths,
       scene.viewport.width,
+      if scene.is_comparing { 0.0 } else { scene.position },
       labels_all: scene.is_comparing,
     )
         key label.index {
