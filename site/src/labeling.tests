@@ -1,5 +1,5 @@
 import test_tabs { BrowserTab, css }
-import ./reading { add, compare_with, open_still }
+import ./reading { add, caption_title, compare_with, open_still }
 
 with test_tabs
 
@@ -36,4 +36,10 @@ test "on a phone, both labels of a comparison can be read" {
     [right, left] = tab.bounding_boxes(css(line)) else panic("there are two labels")
     expect 0.0 <= left.x and left.x + left.width < right.x and right.x + right.width <= 360.0
   }
+}
+
+test "a click on a label goes to the thing that it names" {
+  tab = open_still()
+  tab.click(css(".label .name", text: "An apple"))
+  expect caption_title(tab) == "An apple"
 }
