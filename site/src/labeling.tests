@@ -43,3 +43,36 @@ test "a click on a label goes to the thing that it names" {
   tab.click(css(".label .name", text: "An apple"))
   expect caption_title(tab) == "An apple"
 }
+
+test "either end of any label stands for its thing, in a click, a drag or a drop" {
+  set_time_limit(120s)
+
+  (tab, home) = (open_on_classmates(), each("Cat, our student", "A poodle"))
+  tab.click("Go to {home}")
+  names = tab.texts(css(".label .name"))
+  expect names.size >= 2
+  for i, name in names {
+    for share in [0.1, 0.9] {
+      tab.click("Go to {home}")
+      point_at_label(tab, name, share)
+      tab.pointer_down()
+      tab.pointer_up()
+      expect caption_title(tab) == name
+
+      tab.click("Go to {home}")
+      other = names[(i + 1) % names.size]
+      point_at_label(tab, name, share)
+      tab.pointer_down()
+      point_at_label(tab, other, share)
+      tab.pointer_up()
+      expect tab.is_visible("Put them back")
+      expect tab.texts(css(".label .name")).sorted() == [name, other].sorted()
+    }
+  }
+}
+
+fn point_at_label(tab: BrowserTab, name: Str, share: F64) {
+  (stage, text) =
+    (tab.bounding_box(css("#stage")), tab.bounding_box(css(".label .name", text: name)))
+  tab.point_at(css("#stage"), text.x + share * text.width - stage.x, text.y + 8.0 - stage.y)
+}
