@@ -2,6 +2,10 @@
 import ./camera { Bounds }
 import ./lineup { between }
 
+// The labels start this many pixels below the ground, under the lines that tie them to their
+// things.
+pub const label_top = 24.0
+
 // A thing gets its label once it's this many pixels across.
 const least_labeled = 7.0
 

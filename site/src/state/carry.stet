@@ -36,7 +36,7 @@ pub live target: Id? = if @carried is some(thing) and @nearby != thing.id { @nea
 live nearby: Id? = match @over {
   :nothing => none
   :row(id) => id
-  :stage(x, _) => picking.thing_nearest(x)
+  :stage(x, y) => picking.thing_nearest(x, y)
 }
 
 pub fn pick_up(id: Id, event: PointerEvent) {

@@ -32,7 +32,8 @@ pub fn open_new() { open(none) }
 pub fn open_existing(number: Int, entry: Entry) { open(Original { number, entry }) }
 
 fn open(original: Original?) {
-  (@editing, @typed) = @unfinished.swap_remove(original?.number) else (original, untouched(original))
+  (@editing, @typed) =
+    @unfinished.swap_remove(original?.number) else (original, untouched(original))
   (@is_open, @has_tried) = (true, false)
 }
 

@@ -1,0 +1,50 @@
+// The labels that are in the scene now.
+import ../rules/labels { place_labels }
+import ../rules/thing { Thing }
+import ./scene
+import ./units
+
+// Text isn't measured, so these widths are generous. They're in pixels.
+const name_letter_width = 8.2
+const size_letter_width = 6.6
+const excuse_width = 115.0
+
+pub data Wording { name: Text, size: Text }
+
+live most_letters = if scene.viewport.width < 600.0 { 16 } else { 30 }
+
+// What the label of each of the scene's things says.
+pub live wordings = scene.things.map(thing => word(thing))
+live widths = @wordings.map(wording => wording.width())
+
+// In a comparison, it's the smaller thing whose label could be crowded out.
+pub live placed = place_labels(
+  scene.bounds,
+  @widths,
+  scene.viewport.width,
+  if scene.is_comparing { 0.0 } else { scene.position },
+  labels_all: scene.is_comparing,
+)
+
+fn word(thing: Thing) -> Wording {
+  var name = ""
+  for letter in thing.entry.name.chars {
+    if name.char_count() == @most_letters {
+      name.add("…")
+      break
+    }
+
+    name.push_char(letter)
+  }
+
+  Wording { name, size: units.text(thing.length) }
+}
+
+// In a comparison, an excuse may take the place of the size.
+fn Wording.width(self) -> F64 {
+  width = max(
+    name_letter_width * F64(@name.char_count() + 2),
+    size_letter_width * F64(@size.char_count() + 2),
+  )
+  if scene.is_comparing { max(width, excuse_width) } else { width }
+}
