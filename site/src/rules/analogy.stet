@@ -15,7 +15,7 @@ pub fn pea_analogy(part: Thing, whole: Thing, ladder: Ladder, system: System) ->
     + " would measure {size_text(scaled, system)}. That's more than {mid_sentence(passed.entry.name)}."
 }
 
-// `scaled` is the rounded size that the sentence gives.
+// A thing has to be under both the true size and `scaled`, the rounded one that the sentence gives.
 fn largest_passed(part: Thing, whole: Thing, scaled: Length, ladder: Ladder) -> read Thing? {
   // It's fewer peas long than the whole is parts long, with nothing rounded.
   claim if result is some(passed) {
@@ -23,7 +23,11 @@ fn largest_passed(part: Thing, whole: Thing, scaled: Length, ladder: Ladder) -> 
       < whole.length.value() * Unit.centimeter.length().value()
   }
 
-  ladder.rungs.last_where(
-    rung => not scaled.is_at_most(rung.length) and rung.id != part.id and rung.id != whole.id
-  )
+  limit = whole.length.ticks.mul(Unit.centimeter.length().ticks)
+  ladder.rungs.last_where(rung => {
+    rung.length.ticks.mul(part.length.ticks).compare(limit) < 0
+      and not scaled.is_at_most(rung.length)
+      and rung.id != part.id
+      and rung.id != whole.id
+  })
 }
