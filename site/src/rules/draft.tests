@@ -17,6 +17,7 @@ test "both ends of the ladder can be reached, and neither can be passed" {
 
 test "a name is trimmed, and counted in characters" {
   expect Draft { name: " \u{a0}", number: "1" }.entry() fails :no_name
+  expect Draft { name: "\u{200b}", number: "1" }.entry() fails :no_name
   expect Draft { name: " {"é".repeat(40)} ", number: "1" }.entry().name == "é".repeat(40)
   expect Draft { name: "e".repeat(41), number: "1" }.entry() fails :long_name
 }
