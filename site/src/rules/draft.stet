@@ -4,7 +4,7 @@ import ./amount { Amount }
 import ./length { Measure, Unit }
 import ./numeral { number_in }
 import ./shapes { Color, Shape }
-import ./thing { Entry, Name, bottom, is_in_reach, top }
+import ./thing { Entry, Name, bottom, is_in_reach, max_name_length, top }
 
 // Until a shape or a color is picked, it follows the name.
 pub data Draft {
@@ -104,7 +104,12 @@ table problem_for(misreading: amount.Misreading) -> Problem {
 }
 
 pub fn Draft.entry(self) -> Entry {
-  claim if succeeds { result.measure == @measure() }
+  spec given = unicode.trim(@name)
+  spec is_too_long = given.char_count() > max_name_length
+
+  claim succeeds == (not given.is_blank() and not is_too_long and @measure() succeeds)
+  claim if fails Problem.long_name { is_too_long }
+  claim if succeeds { result.name == given and result.measure == @measure() }
   claim if succeeds and @picked_shape is some(picked) { result.shape == picked }
 
   trimmed = unicode.trim(@name)
