@@ -113,7 +113,7 @@ pub fn Draft.entry(self) -> Entry {
   claim if succeeds and @picked_shape is some(picked) { result.shape == picked }
 
   trimmed = unicode.trim(@name)
-  if trimmed.is_empty() { fail Problem.no_name }
+  if trimmed.is_blank() { fail Problem.no_name }
   name = Name.of(trimmed) else fail Problem.long_name
   Entry { name, measure: @measure(), shape: @shape(), color: @color() }
 }
