@@ -106,11 +106,12 @@ view Looks() {
 
   <div class="shapes" role="radiogroup" aria-label="Shape">
     for offer in offers {
-      <label class="choice" title={offer.shape.name}>
+      <label class="choice">
         <input
           type="radio"
           name="shape"
           aria-label={offer.shape.name}
+          data-tip={offer.shape.name}
           checked={offer.shape == @shape}
           on.change={@typed.picked_shape = offer.shape}
         />
