@@ -56,3 +56,15 @@ test "Undo doesn't erase what another tab has saved since" {
   second.click("Undo")
   expect listed(first) == ["A grain of sand", "Rex", "Our school"]
 }
+
+test "saved things that can't be read don't give way to the samples without a word" {
+  tab = open_still()
+  add(tab, "Our class goldfish", "4", "inches")
+  expect tab.count(css("aside .alert")) == 0
+  tab.store(:local, "roster", tab.stored(:local, "roster")?.replace(`"fish"`, `"seahorse"`))
+  tab.reload()
+  expect tab.count(css("aside .alert"), showing: "can't be read") == 1
+
+  add(tab, "Ant", "4", "millimeters")
+  expect tab.stored(:local, "roster.unread")?.contains("Our class goldfish") == true
+}
