@@ -15,6 +15,7 @@ live built_in = bare_ladder()
 // Whether the examples are kept only where a stretch would be empty without them.
 pub live is_sparse = @saved_sparseness.value
 pub live entries = @saved.value.things().map(thing => thing.entry)
+pub live is_unreadable = @saved.is_unreadable
 pub live ladder = ladder_for(@saved.value)
 
 fn ladder_for(additions: Roster) -> Ladder { additions.nest(@built_in, @is_sparse) }

@@ -25,6 +25,11 @@ pub view Sidebar() {
   }
 
   <aside>
+    if classroom.is_unreadable {
+      <p class="alert danger" role="alert">
+        "The things that were saved in this browser can't be read, so these are the samples."
+      </p>
+    }
     <button class="add" on.click={entry_form.open_new()}>
       <Icon name={icons.plus}/>"Add a thing"
     </button>
