@@ -62,10 +62,12 @@ pub fn Ladder.insert_all(edit self, additions: [Thing]) {
 // Takes out each example that isn't needed to fill a stretch. Those at the two ends stay.
 pub fn Ladder.drop_spare_examples(edit self) {
   claim @additions() == old @additions()
+  claim every i in 1..@rungs.size - 1 { is_needed(@rungs, i) }
 
   var at = 1
   while at + 1 < @rungs.size {
     invariant @additions() == old @additions()
+    invariant every i in 1..at { i + 1 < @rungs.size and is_needed(@rungs, i) }
 
     is_spare = is_short_step(@rungs[at - 1].length, @rungs[at + 1].length)
     if is_spare and not @rungs[at].is_addition() {
@@ -77,6 +79,11 @@ pub fn Ladder.drop_spare_examples(edit self) {
   }
 }
 
+// It's one of the class's things, or a stretch would be empty without it.
+spec fn is_needed(rungs: [Thing], i: Int) -> Bool {
+  rungs[i].id is :addition(_) or rungs[i + 1].length.value() > 10 * rungs[i - 1].length.value()
+}
+
 proof fn removal_keeps_additions(rungs: [Thing], at: Size) {
   require at < rungs.size, not rungs[at].is_addition()
 
@@ -85,7 +92,15 @@ proof fn removal_keeps_additions(rungs: [Thing], at: Size) {
   claim rest.filter(rung => rung.is_addition()) == rungs.filter(rung => rung.is_addition())
 }
 
-pub fn Ladder.additions(self) -> List<Thing> { @rungs.filter(rung => rung.is_addition()) }
+pub fn Ladder.additions(self) -> List<Thing> {
+  // So what's proved about an entry here is also true of the rungs, which are what's drawn.
+  claim every number: Int {
+    result.count(thing => thing.id == :addition(number))
+      == @rungs.count(rung => rung.id == :addition(number))
+  }
+
+  @rungs.filter(rung => rung.is_addition())
+}
 
 pub fn Ladder.rung_of(self, id: Id) -> Size? { @rungs.find_where(rung => rung.id == id) }
 

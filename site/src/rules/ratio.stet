@@ -18,6 +18,9 @@ pub fn Ratio.new(whole: Length, part: Length) -> Ratio {
   claim -scaled_part < 2 * error <= scaled_part
   claim result.is_exact == (error == 0)
 
+  // The count has three figures before it's rounded too, so 996 is never "about 1,000".
+  claim scaled_whole >= 100 * scaled_part
+
   var top = copy whole.ticks, bottom = copy part.ticks, exponent = 0
   while top.compare(bottom.mul_int(1000)) >= 0 {
     invariant exponent >= 0 and bottom.value() == part.value() * big.power(10, exponent)

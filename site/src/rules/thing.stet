@@ -1,4 +1,5 @@
 // The things that stand on the ladder, and the sizes that it has room for.
+import big
 import json { Json }
 import ./length { Length, Measure, Unit }
 import ./shapes { Color, Shape }
@@ -9,8 +10,18 @@ pub const highest_power = 25
 
 claim highest_power - lowest_power == 40
 
-pub fn bottom() -> Length { Unit.meter.length(power: lowest_power) }
-pub fn top() -> Length { Unit.meter.length(power: highest_power) }
+// A femtometer is 10^60 ticks.
+pub fn bottom() -> Length {
+  claim result.value() == big.power(10, 60)
+
+  Unit.meter.length(power: lowest_power)
+}
+
+pub fn top() -> Length {
+  claim result.value() == big.power(10, 60 + 40)
+
+  Unit.meter.length(power: highest_power)
+}
 
 pub fn is_in_reach(length: Length) -> Bool {
   bottom().is_at_most(length) and length.is_at_most(top())
