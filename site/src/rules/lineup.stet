@@ -37,7 +37,22 @@ pub spec fn is_share(side: F64, size: F64, percent: Percent) -> Bool {
   (100.0 * (side / size) - F64(percent)).abs() <= 1e-12
 }
 
+pub fn is_in_order(things: [Thing]) -> Bool {
+  claim result
+    == every i in 1..things.size { things[i - 1].length.value() <= things[i].length.value() }
+
+  for i in 1..things.size {
+    if not things[i - 1].length.is_at_most(things[i].length) { return false }
+  }
+
+  true
+}
+
 pub fn line_up(things: [Thing]) -> List<Place> {
+  // After a far larger thing, widths would be lost in rounding, and two places could coincide
+  // without breaking the claims below.
+  require is_in_order(things)
+
   claim result.size == things.size
   claim every i in 0..things.size { result[i].fits(things[i]) }
 

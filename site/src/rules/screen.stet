@@ -1,6 +1,7 @@
-// Joins the claims about lengths, places and cameras, for any things, any camera and any stage.
+// Joins the claims about lengths, places and cameras, for any things in order, any camera and any
+// stage.
 import ./camera { Camera, Viewport, places_stay_apart, sizes_stay_true }
-import ./lineup { line_up }
+import ./lineup { is_in_order, line_up }
 import ./thing { Thing }
 
 // A thing's box has the float nearest its length, times the one scale, to twelve figures.
@@ -10,7 +11,7 @@ pub proof fn things_are_true_to_scale(
   camera: Camera,
   viewport: Viewport,
 ) {
-  require index < things.size
+  require is_in_order(things), index < things.size
 
   claim if line_up(things) returns places and things[index].length.meters() returns meters {
     drawn_scale = camera.project(places[index], viewport).size / meters
@@ -28,7 +29,7 @@ pub proof fn things_never_overlap(
   camera: Camera,
   viewport: Viewport,
 ) {
-  require earlier < later < things.size
+  require is_in_order(things), earlier < later < things.size
 
   claim if line_up(things) returns places {
     camera.project(places[earlier], viewport).right <= camera.project(places[later], viewport).left
