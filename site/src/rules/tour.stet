@@ -7,7 +7,21 @@ import ./thing { Id, Thing }
 pub fn stops(ladder: Ladder) -> List<Thing> {
   claim every i in 1..result.size { result[i - 1].length.value() <= result[i].length.value() }
 
+  proof additions_stay_in_order(ladder.rungs)
   ladder.additions()
+}
+
+proof fn additions_stay_in_order(rungs: [Thing]) {
+  require every i in 1..rungs.size { rungs[i - 1].length.value() <= rungs[i].length.value() }
+
+  spec ours = rungs.filter(rung => rung.is_addition())
+
+  claim every i in 1..ours.size { ours[i - 1].length.value() <= ours[i].length.value() }
+  claim if ours.size > 0 {
+    ours[ours.size - 1].length.value() <= rungs[rungs.size - 1].length.value()
+  }
+
+  if rungs.size > 0 { additions_stay_in_order(rungs[..rungs.size - 1]) }
 }
 
 pub proof fn every_entry_is_toured_once(roster: Roster, examples: Ladder, is_sparse: Bool) {
