@@ -65,12 +65,17 @@ pub fn line_up(things: [Thing]) -> List<Place> {
 
   var places = List<Place>(), left = 0.0
   for at, thing in things {
+    // There's a place for each thing so far, and it fits.
     invariant places.size == at and every i in 0..at { places[i].fits(things[i]) }
     invariant 0.0 <= left <= farthest and every place in places { place.right() <= left }
 
     place = place_at(left, thing)
+
+    // The new place starts after all the others.
     prove every earlier in places { earlier.right() <= place.left }
     left = place.next_left()
+
+    // So will the next. Without these steps, the proof takes a long search.
     prove every earlier in places { earlier.right() <= left }
     places.push(place)
   }
