@@ -55,6 +55,17 @@ pub fn add(tab: BrowserTab, name: Str, number: Str, unit: Str) {
   tab.click("Put it on the ladder")
 }
 
+// A browser whose only things are Ava, Ben and a goldfish, which were added in that order.
+pub fn open_class() -> BrowserTab {
+  tab = open_still()
+  for name in listed(tab) { tab.click("Remove {name}") }
+  add(tab, "Ava", "129", "centimeters")
+  add(tab, "Ben", "140", "centimeters")
+  add(tab, "Our goldfish", "4", "inches")
+  tab.reload()
+  tab
+}
+
 pub fn compare_with(tab: BrowserTab, search: Str) {
   tab.type("Stand it beside", search)
   tab.press("enter")
