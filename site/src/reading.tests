@@ -1,6 +1,10 @@
 // Helpers that read the scene back from what the page has drawn.
+import json
 import test_tabs { BrowserTab, css, open_blank_tab }
+import ./rules/examples { entry }
+import ./rules/roster { Roster }
 import ./rules/shapes { Shape }
+import ./rules/thing { Entry }
 
 // Opens the page with its animations off, so that every move ends at once.
 pub fn open_still(address: Str = "/", browser: Str = "tab") -> BrowserTab {
@@ -55,15 +59,23 @@ pub fn add(tab: BrowserTab, name: Str, number: Str, unit: Str) {
   tab.click("Put it on the ladder")
 }
 
-// A browser whose only things are Ava, Ben and a goldfish, which were added in that order.
-pub fn open_class() -> BrowserTab {
+// Opens a browser that has saved just these things, in this order.
+pub fn open_with(entries: [Entry]) -> BrowserTab {
+  var roster = Roster()
+  for saved in entries { roster.add(saved) }
   tab = open_still()
-  for name in listed(tab) { tab.click("Remove {name}") }
-  add(tab, "Ava", "129", "centimeters")
-  add(tab, "Ben", "140", "centimeters")
-  add(tab, "Our goldfish", "4", "inches")
-  tab.reload()
+  tab.store(:local, "roster", json.encode(roster))
   tab
+}
+
+pub const ava = entry("Ava", "129", :centimeter, :person, :teal)
+
+pub fn open_class() -> BrowserTab {
+  open_with([
+    ava,
+    entry("Ben", "140", :centimeter, :person, :blue),
+    entry("Our goldfish", "4", :inch, :fish, :orange),
+  ])
 }
 
 pub fn compare_with(tab: BrowserTab, search: Str) {

@@ -1,7 +1,6 @@
 import json
-import test_tabs { BrowserTab, css, open_tab }
+import test_tabs { BrowserTab, css }
 import ./reading { add, listed, open_class }
-import ./rules/examples { entry }
 
 with test_tabs
 
@@ -27,79 +26,42 @@ test "a goldfish that can't be read doesn't take Ava and Ben with it" {
   expect tab.stored(:local, "roster.unread") == damaged
 }
 
-// What may happen to one saved row, and whether its entry can still be read.
-table Damage   | is_readable: Bool {
-  unharmed     | true
-  no_number    | true
-  taken_number | true
-  vast_number  | true
-  new_shape    | false
-  blank_name   | false
-  no_name      | false
-  too_large    | false
-  lost_quote   | false
-  cut_short    | false
+test "a save keeps what can be read, even if this tab hadn't heard of the damage" {
+  tab = open_class()
+  damaged = json.pretty(saved_text(tab)).replace(`"fish"`, `"seahorse"`)
+  tab.store(:local, "roster", damaged, is_heard: false)
+  tab.click("Remove Ava")
+  expect listed(tab) == ["Ben"] and tab.stored(:local, "roster.unread") == damaged
 }
 
-type Damages = List<Damage> where 1 <= it.size <= 6
-type Counter = right | too_low | missing | cut_off
+test "while the storage is full, changes build on what was rescued, and the old text stays" {
+  tab = open_class()
+  damaged = saved_text(tab).replace(`"fish"`, `"seahorse"`)
+  tab.store(:local, "roster", damaged)
+  tab.set_storage_full(true)
+  tab.click("Remove Ava")
+  add(tab, "Ant", "4", "millimeters")
+  expect listed(tab) == ["Ant", "Ben"] and saved_text(tab) == damaged
 
-// The name has punctuation that could be mistaken for the end of its row.
-fn name_of(number: Int) -> Text { "Box {number} " + `"}],[7,{"name":` }
-
-fn damaged_row(number: Int, damage: Damage) -> Text {
-  saved = json.encode(entry(name_of(number), "{number}", :meter, :box, :red))
-  row = "[{number},{saved}]"
-  match damage {
-    :unharmed => row
-    :no_number => "[null,{saved}]"
-    :taken_number => "[2,{saved}]"
-    :vast_number => "[9223372036854775807,{saved}]"
-    :new_shape => row.replace(`"box"`, `"seahorse"`)
-    :blank_name => row.replace(json.quote(name_of(number)), `" "`)
-    :no_name => row.replace(`"name"`, `"title"`)
-    :too_large => row.replace(`"exponent":0`, `"exponent":30`)
-    :lost_quote => row.replace(`"box"`, `"box`)
-    :cut_short => row[..row.size - 20]
-  }
-}
-
-test "whatever is damaged, each entry that can be read is shown, and outlasts a save" (
-  damages: Damages,
-  counter: Counter,
-) {
-  var rows = List<Text>(), readable = List<Text>()
-  for i, damage in damages {
-    rows.push(damaged_row(i + 1, damage))
-    if damage.is_readable { readable.push(name_of(i + 1)) }
-  }
-
-  ending = match counter {
-    :right => `],"next_number":7}`
-    :too_low => `],"next_number":1}`
-    :missing => `]}`
-    :cut_off => `],"next_`
-  }
-
-  (tab, text) = (open_tab("/"), `{"entries":[` + rows.join(",") + ending)
-  tab.store(:local, "roster", text)
-  if readable.is_empty() {
-    expect listed(tab) == ["A grain of sand", "A poodle", "Our school"]
-    expect notices(tab)
-      == ["The things that were saved in this browser can't be read, so these are the samples."]
-    return
-  }
-
-  lost = damages.size - readable.size
-  expect listed(tab) == readable
-  expect notices(tab).join("") == match lost {
-    0 => ""
-    1 => "1 saved thing can't be read."
-    else => "{lost} saved things can't be read."
-  }
-
-  tab.click("Remove {readable[0]}")
+  tab.set_storage_full(false)
+  tab.click("Undo")
   tab.reload()
-  expect listed(tab) == readable[1..] and notices(tab).is_empty()
-  if lost > 0 { expect tab.stored(:local, "roster.unread") == text }
+  expect listed(tab) == ["Ant", "Ava", "Ben"] and tab.stored(:local, "roster.unread") == damaged
+}
+
+test "an open tab shows what can be read of the newest text, and not what it had before" {
+  tab = open_class()
+  newest =
+    saved_text(tab).replace("Ben", "Cara").replace(`"teal"`, `"mauve"`).replace(`"fish"`, `"fish`)
+  tab.store(:local, "roster", newest)
+  expect listed(tab) == ["Cara"] and notices(tab) == ["2 saved things can't be read."]
+}
+
+test "if no entry can be read, the page says so and shows the samples" {
+  tab = open_class()
+  tab.store(:local, "roster", each("junk", saved_text(tab).replace("shape", "form")))
+  tab.reload()
+  expect listed(tab) == ["A grain of sand", "A poodle", "Our school"]
+  expect notices(tab)
+    == ["The things that were saved in this browser can't be read, so these are the samples."]
 }

@@ -12,6 +12,34 @@ pub Roster is Json
 
 pub fn Roster.new() -> Roster { Roster { entries: Map(), next_number: 1 } }
 
+// What could be read of one saved entry. A number past an i32 can only have come from damage, and
+// might leave no room for the next.
+pub data SavedRow { number: i32?, entry: Entry? }
+
+// An entry keeps its number, and so its age, unless that's unreadable or taken.
+pub fn Roster.rebuild(rows: [SavedRow], next_number: i32?) -> Roster {
+  // Whatever is wrong with the rest, it has each entry that can be read, twins too, and no others.
+  claim is_permutation(result.entries.values(), rows.filter_map(row => row.entry))
+
+  var roster = Roster { entries: Map(), next_number: next_number else 1 }
+  for row in rows {
+    if row.number is some(number) {
+      roster.next_number = max(roster.next_number, Int(number) + 1)
+    }
+  }
+
+  for row in rows {
+    entry = row.entry else continue
+    if row.number is some(number) and not roster.entries.has(number) {
+      roster.put(number, entry)
+    } else {
+      roster.add(entry)
+    }
+  }
+
+  roster
+}
+
 // No other entry has been added, changed or lost.
 spec fn differs_only_at(now: Roster, before: Roster, number: Int) -> Bool {
   every other: Int {

@@ -3,20 +3,49 @@ import storage
 import widgets/toasts
 import ../rules/examples { bare_ladder, entry }
 import ../rules/ladder { Ladder }
+import ../rules/rescue { rescue }
 import ../rules/roster { Original, Roster }
 import ../rules/thing { Entry, Id }
 import ../rules/wording { mid_sentence }
 
 live saved = storage.slot("roster", first_roster())
 
+// `saved` refuses a damaged text, and so sets it aside at the next save. Until then it has the
+// samples, or the last roster that it could read, so what's rescued from the text stands in.
+live saved_text =
+  storage.slot("roster", "", from_text: as_written, on.outside_change: { @is_taken_in = false })
+
+live rescued = if @saved.is_unreadable { rescue(@saved_text.value) } else { none }
+
+// Whether `saved` has been given the rescued roster. In a full storage, the text stays damaged.
+var is_taken_in = false
+
+live stand_in = if @is_taken_in { none } else { @rescued?.roster }
+live current = @stand_in else @saved.value
+
 live saved_sparseness = storage.slot("sparse", false)
 live built_in = bare_ladder()
 
 // Whether the examples are kept only where a stretch would be empty without them.
 pub live is_sparse = @saved_sparseness.value
-pub live entries = @saved.value.things().map(thing => thing.entry)
-pub live is_unreadable = @saved.is_unreadable
-pub live ladder = ladder_for(@saved.value)
+pub live entries = @current.things().map(thing => thing.entry)
+pub live is_unreadable = @saved.is_unreadable and @rescued is none
+pub live lost = @rescued?.lost else 0
+pub live ladder = ladder_for(@current)
+
+fn as_written(text: Str) -> Text? { text }
+
+// Every save goes through here, so that none starts from the samples when there's more to keep.
+fn change<R: Owned>(make_change: pure fn(edit Roster) -> R) -> R {
+  @saved.read_again()
+  @saved_text.read_again()
+  if @stand_in is some(roster) {
+    @is_taken_in = true
+    @saved.set(roster)
+  }
+
+  @saved.change(make_change)
+}
 
 fn ladder_for(additions: Roster) -> Ladder { additions.nest(@built_in, @is_sparse) }
 
@@ -33,12 +62,12 @@ fn first_roster() -> Roster {
 
 // Saves the entry under its original's number, or else under a new one, and returns that.
 pub fn save(original: Original?, typed: Entry) -> Int {
-  @saved.change(roster => roster.save(original, typed))
+  change(roster => roster.save(original, typed))
 }
 
 // The ladder as it would be after that save, and the entry's id there.
 pub fn try_out(original: Original?, typed: Entry) -> (Ladder, Id) {
-  var trial = copy @saved.value
+  var trial = copy @current
   id = Id.addition(trial.save(original, typed))
   (ladder_for(trial), id)
 }
@@ -46,18 +75,17 @@ pub fn try_out(original: Original?, typed: Entry) -> (Ladder, Id) {
 pub action remove(numbers: List<Int>) {
   overlap if running
 
-  removed =
-    @saved.change(roster => numbers.filter_map(number => (number, try roster.remove(number))))
+  removed = change(roster => numbers.filter_map(number => (number, try roster.remove(number))))
   (_, first) = removed.first() else return
   what = if removed.size == 1 { mid_sentence(first.name) } else { "{removed.size} things" }
   if await toasts.show_with_button("Removed {what}.", "Undo") {
-    @saved.change(roster => {
+    change(roster => {
       for (number, old_entry) in removed { roster.restore(number, old_entry) }
     })
   }
 }
 
 pub fn receive(shared: List<Entry>, replaces: Bool) {
-  @saved.change(roster => roster.receive(shared))
+  change(roster => roster.receive(shared))
   if replaces { remove(@saved.value.surplus(shared)) }
 }

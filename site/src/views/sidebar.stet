@@ -29,6 +29,10 @@ pub view Sidebar() {
       <p class="alert danger" role="alert">
         "The things that were saved in this browser can't be read, so these are the samples."
       </p>
+    } else if classroom.lost > 0 {
+      <p class="alert danger" role="alert">
+        "{classroom.lost.with_noun("saved thing", "saved things")} can't be read."
+      </p>
     }
     <button class="add" on.click={entry_form.open_new()}>
       <Icon name={icons.plus}/>"Add a thing"
