@@ -29,7 +29,7 @@ test "things of one size, in different units, are drawn alike and apart" {
   add(tab, "Feet", "3", "feet")
   add(tab, "Metric", "91.44", "centimeters")
   tab.click("Go to Feet")
-  row = ["Metric", "Feet", "Yard"].map(name => drawn(tab, name))
+  row = ["Yard", "Feet", "Metric"].map(name => drawn(tab, name))
   for i in 1..3 {
     expect row[i].size == row[0].size and row[i - 1].left + row[i - 1].size < row[i].left
   }

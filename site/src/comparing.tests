@@ -35,7 +35,7 @@ test "things of one size are said to be so" {
   tab = open_still()
   add(tab, "Desk", "0.75", "meters")
   compare_with(tab, "poodle")
-  expect tab.texts(css(".span-count")) == ["It's just the same size as a poodle."]
+  expect tab.texts(css(".span-count")) == ["It's just the same size as Desk."]
 }
 
 test "removing one of the two ends the comparison for good" {

@@ -7,7 +7,7 @@ with test_tabs
 fn open_on_classmates() -> BrowserTab {
   tab = open_still()
   tab.resize(360, 740)
-  for name in ["Eve", "Dee", "Cat", "Bea", "Ann"] {
+  for name in ["Ann", "Bea", "Cat", "Dee", "Eve"] {
     add(tab, "{name}, our student", "130", "centimeters")
   }
 

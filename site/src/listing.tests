@@ -1,5 +1,5 @@
-import test_tabs { css }
-import ./reading { add, caption_title, listed, open_still }
+import test_tabs { BrowserTab, css }
+import ./reading { add, caption_title, drawn, listed, open_still }
 
 with test_tabs
 
@@ -67,4 +67,31 @@ test "saved things that can't be read don't give way to the samples without a wo
 
   add(tab, "Ant", "4", "millimeters")
   expect tab.stored(:local, "roster.unread")?.contains("Our class goldfish") == true
+}
+
+fn expect_oldest_first(tab: BrowserTab) {
+  tab.click("Whole ladder")
+  expect listed(tab).join(", ").contains("A poodle, Ms Lee, Mr Roy, A grown-up")
+}
+
+test "among things of one size the oldest is first, after a change, an Undo or a link" {
+  tab = open_still()
+  add(tab, "Ms Lee", "170", "centimeters")
+  add(tab, "Mr Roy", "1.7", "meters")
+  expect_oldest_first(tab)
+  expect drawn(tab, "Ms Lee").left < drawn(tab, "Mr Roy").left < drawn(tab, "A grown-up").left
+
+  tab.click("Change Ms Lee")
+  tab.click("pink")
+  tab.click("Save")
+  expect_oldest_first(tab)
+
+  tab.click("Remove Ms Lee")
+  tab.click("Undo")
+  expect_oldest_first(tab)
+
+  tab.click("Share")
+  student = open_still(address: "/#{tab.value("Link").cut('#').1 else ""}", browser: "student")
+  student.click(each("Add to mine", "Replace mine"))
+  expect_oldest_first(student)
 }

@@ -43,7 +43,7 @@ test "ties and the ends of the ladder each get one stop" {
     tab.press("right")
   }
 
-  expect seen == ["Least", "A grain of sand", "Twin", "A poodle", "Our school", "Most"]
+  expect seen == ["Least", "A grain of sand", "A poodle", "Twin", "Our school", "Most"]
 }
 
 test "the tour travels to a stop, lays out the copies, and waits there" {

@@ -12,6 +12,13 @@ fn is_short_step(lower: Length, upper: Length) -> Bool {
 pub type Ladder { pub readonly rungs: List<Thing> }
   // The rungs are in order of their true sizes.
   claim every i in 1..@rungs.size { @rungs[i - 1].length.value() <= @rungs[i].length.value() }
+  // All that stands before an entry of its own size is another entry, which is no newer.
+  claim every i in 1..@rungs.size {
+    if @rungs[i - 1].length.value() == @rungs[i].length.value()
+        and @rungs[i].id is :addition(newer) {
+      @rungs[i - 1].id is :addition(older) and older <= newer
+    }
+  }
   // No stretch of more than a power of ten is empty, between two rungs or at either end.
   claim every i in 1..@rungs.size {
     @rungs[i].length.value() <= 10 * @rungs[i - 1].length.value()
@@ -27,19 +34,19 @@ pub fn Ladder.of(take rungs: List<Thing>) -> Ladder? {
   if not is_short_step(bottom(), (try rungs.first()).length) { return none }
   if not is_short_step((try rungs.last()).length, top()) { return none }
   for i in 1..rungs.size {
-    if not rungs[i - 1].length.is_at_most(rungs[i].length) { return none }
+    if not rungs[i - 1].may_precede(rungs[i]) { return none }
     if not is_short_step(rungs[i - 1].length, rungs[i].length) { return none }
   }
 
   Ladder { rungs }
 }
 
-// A thing goes just below any that are the same size, so that even the largest addition has an
-// example above it to be compared with.
+// An addition goes below any example of its size, so that even the largest has a rung above it to
+// be compared with.
 pub fn Ladder.insert(edit self, take thing: Thing) {
   claim is_permutation(@rungs, old @rungs + [old thing])
 
-  at = @rungs.find_where(rung => thing.length.is_at_most(rung.length)) else @rungs.size
+  at = @rungs.find_where(rung => thing.may_precede(rung)) else @rungs.size
   @rungs.insert(at, thing)
 }
 

@@ -158,8 +158,8 @@ pub fn Roster.nest(self, examples: Ladder, is_sparse: Bool) -> Ladder {
   ladder
 }
 
-// The oldest comes first. That settles ties on the ladder, and a removal would shuffle the Map's
-// order.
+// The oldest comes first. That's how a link keeps the order of ties, and a removal would shuffle
+// the Map's order.
 pub fn Roster.things(self) -> List<Thing> {
   claim every number: Int {
     appearances(result, :addition(number)) == if @entries.has(number) { 1 } else { 0 }

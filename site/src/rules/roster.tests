@@ -31,8 +31,8 @@ test "after any edits, the ladder has just the entries that a plain list has" (s
     }
   }
 
-  // They go up in size, with the newest first among equals, whatever has come and gone.
-  kept.sort_by(((number, saved)) => (saved.measure.amount.digits, -number))
+  // They go up in size, with the oldest first among equals, whatever has come and gone.
+  kept.sort_by(((number, saved)) => (saved.measure.amount.digits, number))
   expect roster.nest(bare_ladder(), false).additions().map(thing => (thing.id, thing.entry))
     == kept.map(((number, saved)) => (Id.addition(number), saved))
 }

@@ -60,3 +60,12 @@ pub fn Thing.new(id: Id, take entry: Entry, fact: Str = "") -> Thing {
 }
 
 pub fn Thing.is_addition(self) -> Bool { @id is :addition(_) }
+
+// Smaller things stand first. Among those of one size, the oldest entry does, and examples are
+// last.
+pub fn Thing.may_precede(self, other: Thing) -> Bool {
+  if not other.length.is_at_most(@length) { return true }
+  if not @length.is_at_most(other.length) { return false }
+  :addition(newer) = other.id else return true
+  @id is :addition(older) and older <= newer
+}

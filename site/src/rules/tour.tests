@@ -47,7 +47,7 @@ test "among entries that are just alike, each stop leads on to another" {
   ladder = roster.nest(bare_ladder(), false)
   found = stops(ladder).filter_map(thing => stop_at(ladder, thing.id))
   expect found.map(stop => (stop.index, stop.thing.id))
-    == [(0, :addition(3)), (1, :addition(2)), (2, :addition(1))]
+    == [(0, :addition(1)), (1, :addition(2)), (2, :addition(3))]
   expect found[0].neighbor == found[1].thing and found[0].next_stop == found[1].thing
   expect found[2].neighbor?.entry.name == "A grown-up" and found[2].next_stop is none
 }
