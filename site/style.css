@@ -62,6 +62,7 @@
 
 .thumbnail { flex: none; width: 42px; height: 42px; padding: 5px; border-radius: 9px; background: #35457c }
 dialog { width: min(38rem, 100% - 1rem); max-width: none; background: var(--panel) }
+.confirm p { max-height: 45dvh; overflow: auto; overflow-wrap: anywhere }
 .floating-panel [role="listbox"] { max-height: 18rem; overflow: auto }
 .toasts { --toasts-inset: auto 1rem 5.5rem auto }
 

@@ -1,4 +1,5 @@
 // The Ladder of Sizes: one scene, from a proton to the cosmic web, with a class's own things in it.
+import widgets/dialog
 import widgets/shortcuts
 import widgets/toasts
 import widgets/tooltips
@@ -43,6 +44,7 @@ view Page() {
     <CarriedTag/>
     <EntryForm/>
     <Invitation/>
+    <dialog.ConfirmDialog/>
     <toasts.ToastList/>
     <tooltips.Tooltips/>
   </div>

@@ -48,6 +48,7 @@ test "a link brings both of two twins to a student who has one" {
 
   student.visit("/#{pack([poodle])}")
   student.click("Replace mine")
+  student.click("Remove them")
   expect listed(student) == ["A poodle"]
 }
 

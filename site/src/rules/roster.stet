@@ -65,7 +65,8 @@ fn Roster.put(edit self, number: Int, entry: Entry) {
   @next_number = max(@next_number, number + 1)
 }
 
-// An entry as it was when its form was opened. Another tab may have changed or removed it since.
+// An entry as it was when a form or a question showed it. Another tab may have changed or removed
+// it since.
 pub data Original { number: Int, entry: Entry }
 
 // Saves what was changed from the original, or with none, adds an entry.
@@ -124,10 +125,29 @@ pub fn Roster.receive(edit self, shared: [Entry]) {
   }
 }
 
-// The numbers of the entries that aren't among these.
-pub fn Roster.surplus(self, shared: [Entry]) -> List<Int> {
+// The entries that aren't among these. If only one of two twins is, it's the newer that's left
+// over.
+pub fn Roster.surplus(self, shared: [Entry]) -> List<Original> {
   var theirs: List<Entry> = copy shared
-  @entries.keys().filter(number => not pair_off(edit theirs, @entries[number]))
+  numbers = @entries.keys().sorted().filter(number => not pair_off(edit theirs, @entries[number]))
+  numbers.map(number => Original { number, entry: @entries[number] })
+}
+
+// Swaps the entries that were named for someone else's, and returns those that it removed.
+pub fn Roster.replace(edit self, named: [Original], shared: [Entry]) -> List<Original> {
+  // An entry goes just if it was named, and is still as it was then.
+  claim every number, entry in old @entries {
+    if named.has(Original { number, entry }) {
+      not @entries.has(number) and result.has(Original { number, entry })
+    } else {
+      @entries.get(number) == entry
+    }
+  }
+
+  removed = named.filter(shown => @entries.get(shown.number) == shown.entry)
+  @entries.retain((number, entry) => not named.has(Original { number, entry }))
+  @receive(shared)
+  removed
 }
 
 // Takes out one entry that's just like this, if there is one, so that it can't stand for two twins.

@@ -50,9 +50,13 @@ test "a link makes up just what's missing, and replacing leaves just what it has
   for size in ours { roster.add(box_of(size)) }
   shared = theirs.map(box_of)
   (had, sent) = (ours.count(size => size == yards), theirs.count(size => size == yards))
+  var replaced = copy roster
+  _ = replaced.replace(roster.surplus(shared), shared)
+  expect boxes_in(replaced, yards) == sent
+
   roster.receive(shared)
   expect boxes_in(roster, yards) == max(had, sent)
 
-  for number in roster.surplus(shared) { _ = roster.remove(number) }
+  _ = roster.replace(roster.surplus(shared), shared)
   expect boxes_in(roster, yards) == sent
 }

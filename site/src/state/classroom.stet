@@ -72,20 +72,36 @@ pub fn try_out(original: Original?, typed: Entry) -> (Ladder, Id) {
   (ladder_for(trial), id)
 }
 
-pub action remove(numbers: List<Int>) {
+pub fn remove(number: Int) {
+  entry = change(roster => roster.remove(number)) else return
+  offer_undo([Original { number, entry }])
+}
+
+action offer_undo(removed: List<Original>) {
   overlap if running
 
-  removed = change(roster => numbers.filter_map(number => (number, try roster.remove(number))))
-  (_, first) = removed.first() else return
-  what = if removed.size == 1 { mid_sentence(first.name) } else { "{removed.size} things" }
+  first = removed.first() else return
+  what = if removed.size == 1 { mid_sentence(first.entry.name) } else { "{removed.size} things" }
   if await toasts.show_with_button("Removed {what}.", "Undo") {
     change(roster => {
-      for (number, old_entry) in removed { roster.restore(number, old_entry) }
+      for gone in removed { roster.restore(gone.number, gone.entry) }
     })
   }
 }
 
-pub fn receive(shared: List<Entry>, replaces: Bool) {
-  change(roster => roster.receive(shared))
-  if replaces { remove(@saved.value.surplus(shared)) }
+pub fn receive(shared: List<Entry>) { change(roster => roster.receive(shared)) }
+
+// The entries that would give way to these, in the order of the list.
+pub fn surplus(shared: [Entry]) -> List<Original> {
+  @current.surplus(shared).sorted_by(ours => {
+    @ladder.rung_of(:addition(ours.number)) else panic("each entry is on the ladder")
+  })
+}
+
+pub fn is_untouched_sample(ours: Original) -> Bool {
+  first_roster().entries.get(ours.number) == ours.entry
+}
+
+pub fn replace(named: List<Original>, shared: List<Entry>) {
+  offer_undo(change(roster => roster.replace(named, shared)))
 }

@@ -59,8 +59,8 @@ pub view Invitation() {
           <p>{entries.map(entry => entry.name).join(" · ")}</p>
           <div class="row">
             <button class="ghost end" on.click={dismiss()}>"Not now"</button>
-            <button on.click={accept(entries, true)}>"Replace mine"</button>
-            <button class="primary" autofocus on.click={accept(entries, false)}>
+            <button on.click={replace_mine(entries)}>"Replace mine"</button>
+            <button class="primary" autofocus on.click={add_to_mine(entries)}>
               "Add to mine"
             </button>
           </div>
@@ -74,8 +74,27 @@ pub view Invitation() {
   }
 }
 
-fn accept(entries: List<Entry>, replaces: Bool) {
-  classroom.receive(entries, replaces)
+fn add_to_mine(entries: List<Entry>) {
+  classroom.receive(entries)
+  dismiss()
+}
+
+action replace_mine(entries: List<Entry>) {
+  skip if running
+
+  named = classroom.surplus(entries)
+  if not named.all(classroom.is_untouched_sample) {
+    agrees = await dialog.confirm(
+      "This will remove {named.size} of your things",
+      detail: named.map(ours => ours.entry.name).join(" · "),
+      accept: "Remove them",
+      decline: "Keep them",
+      is_destructive: true,
+    )
+    if not agrees { return }
+  }
+
+  classroom.replace(named, entries)
   dismiss()
 }
 

@@ -111,7 +111,7 @@ view Row(thing: Thing) {
         class="icon ghost small"
         aria-label="Remove {@name}"
         data-tip="Remove"
-        on.click={classroom.remove([number])}
+        on.click={classroom.remove(number)}
       >
         <Icon name={icons.trash_2}/>
       </button>
