@@ -79,3 +79,12 @@ test "on a phone, a long list of names doesn't push the question out of sight" {
   ask_to_replace(tab)
   expect tab.bounding_box(css(".confirm h2")).y > 0.0 and tab.is_focused("Keep them")
 }
+
+test "things of one size take the link's order, even if the later one was here already" {
+  lee = entry("Ms Lee", "170", :centimeter, :person, :pink)
+  roy = entry("Mr Roy", "1.7", :meter, :person, :teal)
+  tab = open_with([roy])
+  tab.visit("/#{pack([lee, roy])}")
+  tab.click("Replace mine")
+  expect listed(tab) == ["Ms Lee", "Mr Roy"]
+}

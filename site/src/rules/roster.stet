@@ -1,6 +1,7 @@
 // The class's own entries, and how they join the examples on the ladder.
 import json { Json }
 import ./ladder { Ladder }
+import ./length { Length }
 import ./thing { Entry, Id, Thing }
 
 // A number is never given out twice, so a removed entry can be put back under its own.
@@ -148,6 +149,25 @@ pub fn Roster.replace(edit self, named: [Original], shared: [Entry]) -> List<Ori
   @entries.retain((number, entry) => not named.has(Original { number, entry }))
   @receive(shared)
   removed
+}
+
+// Makes entries of one size stand as they do in a link. One that's too old for its place there is
+// given a new number.
+pub fn Roster.follow_order(edit self, shared: [Entry]) {
+  claim is_permutation(@entries.values(), (old @entries).values())
+
+  var unpaired = @entries.keys().sorted(), latest = Map<Length, Int>()
+  for offered in shared {
+    at = unpaired.find_where(ours => @entries.get(ours) == offered) else continue
+    var number = unpaired.remove(at)
+    length = offered.measure.length()
+    if latest.get(length) is some(before) and number < before {
+      _ = @remove(number)
+      number = @add(offered)
+    }
+
+    latest[length] = number
+  }
 }
 
 // Takes out one entry that's just like this, if there is one, so that it can't stand for two twins.

@@ -60,3 +60,26 @@ test "a link makes up just what's missing, and replacing leaves just what it has
   _ = roster.replace(roster.surplus(shared), shared)
   expect boxes_in(roster, yards) == sent
 }
+
+type Pupils = List<(Yards, Bool)> where it.size <= 8
+
+fn roster_of(pupils: Pupils) -> Roster {
+  var roster = Roster()
+  for (yards, is_lee) in pupils {
+    roster.add(entry(if is_lee { "Lee" } else { "Roy" }, "{yards}", :yard, :person, :red))
+  }
+
+  roster
+}
+
+fn standing(roster: Roster) -> List<Entry> {
+  roster.nest(bare_ladder(), false).additions().map(thing => thing.entry)
+}
+
+test "after replacing, things stand just as they do for the sender" (ours: Pupils, theirs: Pupils) {
+  var roster = roster_of(ours)
+  shared = roster_of(theirs).things().map(thing => thing.entry)
+  _ = roster.replace(roster.surplus(shared), shared)
+  roster.follow_order(shared)
+  expect standing(roster) == standing(roster_of(theirs))
+}

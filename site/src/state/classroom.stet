@@ -103,5 +103,9 @@ pub fn is_untouched_sample(ours: Original) -> Bool {
 }
 
 pub fn replace(named: List<Original>, shared: List<Entry>) {
-  offer_undo(change(roster => roster.replace(named, shared)))
+  offer_undo(change(roster => {
+    removed = roster.replace(named, shared)
+    roster.follow_order(shared)
+    removed
+  }))
 }
