@@ -33,7 +33,7 @@ view Page() {
       <div class="theater"><Stage/></div>
       if scene.is_comparing {
         <Comparison part={scene.things[0]} whole={scene.things[1]}/>
-      } else if guide.stop is some(stop) {
+      } else if guide.shown_stop is some(stop) {
         <TourCard stop={stop}/>
       } else {
         <Caption/>

@@ -14,7 +14,7 @@ pub live available: List<Command<Order>> = [
   Command { id: :leave, label: "Go back to the ladder", keys: "escape" },
 ]
 
-live is_guided = guide.stop is not none and not scene.is_comparing
+live is_guided = guide.shown_stop is not none and not scene.is_comparing
 
 pub fn run(order: Order) {
   match order {

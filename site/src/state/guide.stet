@@ -5,19 +5,28 @@ import ./classroom
 import ./scene
 
 var stop_id: Id? = none
+var is_paused = false
 
 pub live route = stops(classroom.ladder)
 pub live stop: Stop? = if @stop_id is some(id) { stop_at(classroom.ladder, id) } else { none }
 
+// In a tour, just one of these has the stop.
+pub live shown_stop = if @is_paused { none } else { @stop }
+pub live waiting_stop = if @is_paused { @stop } else { none }
+
 pub fn start() { go_to(0) }
+
+pub fn resume() {
+  if @waiting_stop is some(current) { go_to(current.index) }
+}
 
 // After the last stop, this ends the tour.
 pub fn go_on() {
-  if @stop is some(current) { go_to(current.index + 1) }
+  if @shown_stop is some(current) { go_to(current.index + 1) }
 }
 
 pub fn go_back() {
-  if @stop is some(current) and current.index > 0 { go_to(current.index - 1) }
+  if @shown_stop is some(current) and current.index > 0 { go_to(current.index - 1) }
 }
 
 pub fn end() {
@@ -34,11 +43,19 @@ fn go_to(index: Int) {
 action present(id: Id) {
   restart if running
 
-  @stop_id = id
+  (@stop_id, @is_paused) = (id, false)
   scene.visit(id, pace: :stately)
   while not scene.has_arrived { await sleep(100ms) }
   await sleep(1.5s)
   scene.pull_back_from(id)
+}
+
+// The tour only ever heads for its own stop, so any other destination is the person's.
+task pause_on_leaving {
+  run while @stop_id is some(id) and scene.destination.id != id
+
+  @is_paused = true
+  present.stop()
 }
 
 // If the entries changed under it, a tour could skip one or repeat one. So it ends there.

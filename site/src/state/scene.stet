@@ -17,6 +17,11 @@ var climb = Glide(position_of(line_up(classroom.ladder.rungs), -0.2).round())
 // The ladder that `climb` counts rungs on.
 var climbed = classroom.ladder
 
+live goal_rung = @climb.goal.round().to_int_clamped(low: 0, high: @climbed.rungs.size - 1)
+
+// The thing on the ladder that the camera is at, or is on its way to. A comparison leaves it alone.
+pub live destination = @climbed.rungs[@goal_rung]
+
 // While two things are compared, they have the scene to themselves. `spread` then takes the place
 // of `climb`, and runs from a close-up of the smaller to a view of both.
 var pair: List<Id> = []
@@ -139,9 +144,7 @@ pub fn jump_to_power(wanted: F64) {
 
 // When rungs come or go, the camera stays with the thing that it was on, or else near its size.
 fn keep_place() {
-  rung = @climb.goal.round().to_int_clamped(low: 0, high: @climbed.rungs.size - 1)
-  watched = @climbed.rungs[rung]
-  shift = F64(classroom.ladder.rung_near(watched) - rung)
+  shift = F64(classroom.ladder.rung_near(@destination) - @goal_rung)
   last = F64(classroom.ladder.rungs.size - 1)
   @climb.value = (@climb.value + shift).clamp(0.0, last)
   @climb.goal = (@climb.goal + shift).clamp(0.0, last)

@@ -1,9 +1,11 @@
 // The card that describes whatever the camera is nearest to.
+import icons { Icon }
 import text_search
 import widgets/combobox
 import ../rules/ratio { Ratio }
 import ../rules/thing { Thing }
 import ../rules/wording { count_text, mid_sentence }
+import ../state/guide
 import ../state/scene
 import ../state/units
 
@@ -11,6 +13,11 @@ pub view Caption() {
   live thing = scene.things[scene.nearest]
 
   <section class="caption" aria-label="In view">
+    if guide.waiting_stop is some(stop) {
+      <button class="primary" on.click={guide.resume()}>
+        <Icon name={icons.play}/>"Back to stop {stop.index + 1} of {guide.route.size}"
+      </button>
+    }
     <Heading thing={@thing}/>
     if not @thing.fact.is_empty() { <p class="muted">{@thing.fact}</p> }
     if scene.things.get(scene.nearest + 1) is some(next) {
