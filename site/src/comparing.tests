@@ -79,3 +79,17 @@ test "a comparison starts close to the smaller thing, and zooms out by itself" {
   wait(5s)
   expect drawn(tab, "A blue whale").size < tab.bounding_box(css("#stage")).width
 }
+
+test "the pea sentence names the nearest thing" {
+  tab = open_still()
+  tab.click("Whole ladder")
+  tab.click("Go to An apple")
+  compare_with(tab, "grown-up")
+  expect tab.texts(css(".analogy")) == [
+    "If an apple were the size of a pea, a grown-up would measure 21.3 cm. That's about the size of a soccer ball.",
+  ]
+
+  tab.click("Go to A ladybug")
+  compare_with(tab, "grown-up")
+  expect tab.texts(css(".analogy"))[0].ends_with("measure 2.43 m. That's less than a car.")
+}
