@@ -46,3 +46,10 @@ test "neither of the two is named, even if it's the nearest" {
       ?.ends_with("4.5 m. That's more than a grown-up.")
     == true
 }
+
+test "21.25 cm is given as 8.37 inches, and not as 21.3 cm would be" {
+  apple = Thing(:addition(1), entry("An apple", "8", :centimeter, :apple, :red))
+  teacher = Thing(:addition(2), entry("Ms Lee", "1.7", :meter, :person, :red))
+  expect pea_analogy(apple, teacher, bare_ladder(), :imperial)
+    == "If an apple were the size of a pea, Ms Lee would measure 8.37 in. That's about the size of a soccer ball."
+}
