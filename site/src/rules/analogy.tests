@@ -1,4 +1,5 @@
 import ./examples { bare_ladder, entry }
+import ./helpers { length_of }
 
 test "a hill that would be 8,846 m isn't said to be more than Everest" {
   bead = Thing(:addition(1), entry("A bead", "1", :millimeter, :ball, :red))
@@ -52,4 +53,20 @@ test "21.25 cm is given as 8.37 inches, and not as 21.3 cm would be" {
   teacher = Thing(:addition(2), entry("Ms Lee", "1.7", :meter, :person, :red))
   expect pea_analogy(apple, teacher, bare_ladder(), :imperial)
     == "If an apple were the size of a pea, Ms Lee would measure 8.37 in. That's about the size of a soccer ball."
+}
+
+type Nanometers = Int where 1 <= it <= 999
+type Count = Int where 11 <= it <= 999_999
+type Power = Int where 0 <= it <= 24
+
+test "the size that it gives is what a thing of just that size is labeled" (
+  nanometers: Nanometers,
+  count: Count,
+  power: Power,
+  system: System,
+) {
+  part = Thing(:addition(1), entry("This", "{nanometers}", :nanometer, :box, :red))
+  whole = Thing(:addition(2), entry("That", "{nanometers * count}e{power}", :nanometer, :box, :red))
+  label = size_text(length_of("{count}e{power}", :centimeter), system)
+  expect pea_analogy(part, whole, bare_ladder(), system)?.contains("measure {label}. ") == true
 }
