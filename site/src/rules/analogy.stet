@@ -1,8 +1,7 @@
 // Brings a comparison to a scale that a child can picture.
 import big
 import ./ladder { Ladder }
-import ./length { Measure, Unit }
-import ./ratio { Ratio }
+import ./length { Unit }
 import ./thing { Thing }
 import ./wording { System, mid_sentence, size_text }
 
@@ -18,7 +17,7 @@ const pea = Unit.centimeter.length()
 // that the picture says it all.
 pub fn pea_analogy(part: Thing, whole: Thing, ladder: Ladder, system: System) -> Text? {
   if whole.length.is_at_most(part.length.tenfold()) { return none }
-  scaled = Measure { amount: Ratio(whole.length, part.length).amount(), unit: :centimeter }.length()
+  scaled = pea.enlarged(whole.length, part.length)
   named = ladder.rungs[try nearest_rung(part, whole, ladder.rungs)]
   "If {mid_sentence(part.entry.name)} were the size of a pea, {mid_sentence(whole.entry.name)}"
     + " would measure {size_text(scaled, system)}."

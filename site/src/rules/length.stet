@@ -69,6 +69,17 @@ pub fn Length.tenfold(self) -> Length {
   Length { ticks: @ticks.mul_int(10) }
 }
 
+// This length, `whole / part` times over. It drops any fraction of a tick, which can't change how
+// it's rounded in any unit.
+pub fn Length.enlarged(self, whole: Length, part: Length) -> Length {
+  require part.is_at_most(whole)
+
+  claim 0 <= @value() * whole.value() - result.value() * part.value() < part.value()
+
+  division = @ticks.mul(whole.ticks).div_rem_floor(part.ticks) else panic("a length is never zero")
+  Length { ticks: division.quotient }
+}
+
 const ticks_per_meter = Unit.meter.length().ticks
 
 // The nearest float, which is for drawing and never for ordering. The library's division has no
