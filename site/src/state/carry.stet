@@ -22,6 +22,8 @@ pub var pointer = (0.0, 0.0)
 // This outlasts the drag, so that the click which ends one can be ignored.
 pub var has_moved = false
 
+pub live is_holding = @hold is not none
+
 pub live carried: Thing? = if @has_moved and @hold is some(held) {
   classroom.ladder.find(held.id)
 } else {

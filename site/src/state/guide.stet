@@ -14,9 +14,13 @@ pub live stop: Stop? = if @stop_id is some(id) { stop_at(classroom.ladder, id) }
 pub live shown_stop = if @is_paused { none } else { @stop }
 pub live waiting_stop = if @is_paused { @stop } else { none }
 
-pub fn start() { go_to(0) }
+pub fn start() {
+  scene.scroll_into_view()
+  go_to(0)
+}
 
 pub fn resume() {
+  scene.scroll_into_view()
   if @waiting_stop is some(current) { go_to(current.index) }
 }
 
@@ -44,7 +48,7 @@ action present(id: Id) {
   restart if running
 
   (@stop_id, @is_paused) = (id, false)
-  scene.visit(id, pace: :stately)
+  scene.travel_to(id, :stately)
   while not scene.has_arrived { await sleep(100ms) }
   await sleep(1.5s)
   scene.pull_back_from(id)

@@ -117,17 +117,23 @@ pub fn pull_back_from(id: Id) {
 
 pub fn close_in() { @pull_back = aimed(@pull_back, 0.0, :brisk) }
 
+// On a phone, the card and the list are below the scene.
+pub fn scroll_into_view() { Window.scroll_into_view("stage") }
+
 pub fn compare(one: Id, other: Id) {
-  Window.scroll_into_view("stage")
+  scroll_into_view()
   (@pair, @spread) = ([one, other], Glide(0.0))
   if @is_comparing { glide_to(1.0, :stately) }
 }
 
 pub fn stop_comparing() { @pair = [] }
 
-pub fn visit(id: Id, pace: Pace = :brisk) {
-  // On a phone, the list is below the scene.
-  Window.scroll_into_view("stage")
+pub fn visit(id: Id) {
+  scroll_into_view()
+  travel_to(id, :brisk)
+}
+
+pub fn travel_to(id: Id, pace: Pace) {
   stop_comparing()
   keep_place()
   look_at(id, pace: pace)

@@ -1,20 +1,37 @@
 // The lists of things: the class's own, or the whole ladder.
 import icons { Icon }
+import page
 import widgets/tabs
 import ../art/figures { Thumbnail }
-import ../rules/thing { Thing }
+import ../rules/thing { Id, Thing }
 import ../rules/wording { measure_text }
 import ../state/carry
 import ../state/classroom
+import ../state/guide
 import ../state/scene
 import ../state/units
 import ./entry_form
 import ./hints { Hints }
+import ./stage
+
+// A row that's scrolled up into sight goes this many pixels farther, to clear the list's padding.
+const clearance = 6.0
 
 table Listing | label: Str {
   ours        | "Our things"
   everything  | "Whole ladder"
 }
+
+// The thing that the card names.
+live named = if scene.is_comparing {
+  scene.things[0]
+} else {
+  guide.shown_stop?.thing else scene.things[scene.nearest]
+}
+
+// On a trip, the card names each thing that's passed. The list goes straight to the last of them, so
+// that a row doesn't run away when it's clicked.
+live followed = if scene.is_comparing { @named.id } else { scene.destination.id }
 
 pub view Sidebar() {
   var listing = Listing.ours
@@ -22,6 +39,20 @@ pub view Sidebar() {
     classroom.ladder.additions()
   } else {
     classroom.ladder.rungs
+  }
+
+  // The end of a drag only scrolls the list if one of these has changed meanwhile.
+  var revealed: (Thing, Id, Listing)? = none
+
+  task follow_card {
+    run while not carry.is_holding and not stage.is_pressed
+    restart on @named, @followed, @listing
+
+    if @revealed == (@named, @followed, @listing) { return }
+    await next_draw()
+    while page.exists("[type='range']:active") { await sleep(100ms) }
+    @revealed = (@named, @followed, @listing)
+    reveal_row(@followed)
   }
 
   <aside>
@@ -69,6 +100,18 @@ pub view Sidebar() {
   </aside>
 }
 
+// Scrolls just the list, since `scroll_into_view` would take a phone's whole page along.
+fn reveal_row(id: Id) {
+  rung = classroom.ladder.rung_of(id) else return
+  row = page.rect("[data-rung='{rung}']") else return
+  (some(panel), some(rows)) = (page.rect(".listing"), page.rect(".listing ol")) else return
+  is_above = row.y < panel.y
+  if not is_above and row.y + row.height <= panel.y + panel.height { return }
+
+  top = row.y - rows.y + if is_above { 0.0 } else { row.height + clearance - panel.height }
+  Window.scroll("listing-panel", 0, top.to_int() else panic("a row's place is a number"))
+}
+
 view Row(thing: Thing) {
   live name = thing.entry.name
   live size = units.text(thing.length)
@@ -78,7 +121,7 @@ view Row(thing: Thing) {
     data-rung={classroom.ladder.rung_of(thing.id)}
     class.target={carry.target == thing.id}
     class.ours={thing.is_addition()}
-    class.current={scene.things[scene.nearest].id == thing.id}
+    class.current={@named.id == thing.id}
   >
     <button
       class="plain visit"

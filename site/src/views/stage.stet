@@ -14,6 +14,8 @@ import ./lettering { Labels, ScaleBar }
 var pointers = gestures.Pointers.new()
 var is_over_thing = false
 
+pub live is_pressed = @pointers.count() > 0
+
 pub view Stage() {
   task measure {
     await page.watch_rect("#stage", found => if found is some(rect) {

@@ -1,0 +1,82 @@
+import test_tabs { BrowserTab, css, open_tab, wait }
+import ./reading { caption_title, compare_with, open_still, open_with }
+import ./rules/examples { entry }
+
+with test_tabs
+
+fn open_pupils() -> BrowserTab {
+  open_with(
+    List.filled_by(28, i => entry("Pupil {i + 1}", "{120 + i}", :centimeter, :person, :teal))
+  )
+}
+
+fn marked(tab: BrowserTab) -> List<Text> { tab.texts(css("li.current b")) }
+
+fn is_mark_in_sight(tab: BrowserTab) -> Bool {
+  (row, panel) = (tab.bounding_box(css("li.current")), tab.bounding_box(css(".listing")))
+  panel.y <= row.y and row.y + row.height <= panel.y + panel.height
+}
+
+fn top_of(tab: BrowserTab, selector: Str) -> F64 { tab.bounding_box(css(selector)).y }
+
+test "at every stop, the pupil's row is marked and in sight, and the page stays still" {
+  set_time_limit(120s)
+
+  (width, height, scrolled) = each((1280, 800, 0.0), (360, 740, 0.0), (360, 740, 200.0))
+  tab = open_pupils()
+  tab.resize(width, height)
+  tab.click("Take the tour")
+  if scrolled > 0.0 { tab.scroll_by(css(".caption h2"), 0.0, scrolled) }
+  for stop in 1..=28 {
+    expect marked(tab) == ["Pupil {stop}"] and is_mark_in_sight(tab)
+    tab.press("right")
+    expect top_of(tab, ".app") == -scrolled
+  }
+}
+
+test "in a comparison, the smaller thing is marked, as it's the one that the card names" {
+  tab = open_still()
+  tab.press("right")
+  compare_with(tab, "apple")
+  tab.click("Whole ladder")
+  expect marked(tab) == ["An apple"] and is_mark_in_sight(tab)
+  tab.click("Put them back")
+  expect marked(tab) == ["A grown-up"] and is_mark_in_sight(tab)
+}
+
+test "the mark is on a stop while the tour travels there, and follows the view in a pause" {
+  tab = open_tab("/")
+  tab.set_frame_rate(4)
+  tab.click("Whole ladder")
+  tab.click("Take the tour")
+  expect marked(tab) == ["A grain of sand"]
+  tab.press("home")
+  wait(5s)
+  expect marked(tab) == ["A proton"] and is_mark_in_sight(tab)
+}
+
+test "the list stays still while a row, the sky or the ruler is dragged, and then catches up" {
+  tab = open_still()
+  tab.click("Whole ladder")
+  tab.hover(each("Go to An apple", css(".scale-bar"), "Power of ten, in meters"))
+  before = top_of(tab, "aside ol")
+  tab.pointer_down()
+  tab.hover(css("h1"))
+  tab.press("end")
+  wait(1s)
+  expect caption_title(tab) == "A patch of the cosmic web" and top_of(tab, "aside ol") == before
+  tab.pointer_up()
+  wait(1s)
+  expect is_mark_in_sight(tab) and top_of(tab, "aside ol") < before
+}
+
+test "a row that's clicked stays where it is while the camera travels" {
+  tab = open_tab("/")
+  tab.set_frame_rate(4)
+  tab.click("Whole ladder")
+  tab.hover("Go to The Milky Way")
+  before = top_of(tab, "aside ol")
+  tab.click("Go to The Milky Way")
+  always(() => top_of(tab, "aside ol").is_near(before, 6.0), () => wait(4s))
+  expect marked(tab) == ["The Milky Way"]
+}
