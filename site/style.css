@@ -64,7 +64,9 @@
 dialog { width: min(38rem, 100% - 1rem); max-width: none; background: var(--panel) }
 .confirm p { max-height: 45dvh; overflow: auto; overflow-wrap: anywhere }
 .floating-panel [role="listbox"] { max-height: 18rem; overflow: auto }
-.toasts { --toasts-inset: auto 1rem 5.5rem auto }
+
+/* While a dialog is open, the messages are moved into it, and have to clear its buttons. */
+dialog .toasts { --toasts-inset: auto 1rem 7rem auto }
 
 /* On a narrow or a short screen, everything is in one column that scrolls. */
 @media (max-width: 960px), (max-height: 520px) {

@@ -1,7 +1,6 @@
 // The Ladder of Sizes: one scene, from a proton to the cosmic web, with a class's own things in it.
 import widgets/dialog
 import widgets/shortcuts
-import widgets/toasts
 import widgets/tooltips
 import ./art/figures { FigureLibrary }
 import ./state/commands
@@ -9,6 +8,7 @@ import ./views/caption { Caption }
 import ./views/carrying { CarriedTag }
 import ./views/comparison { Comparison }
 import ./views/entry_form { EntryForm }
+import ./views/messages { Messages }
 import ./views/ruler { Ruler }
 import ./views/sharing { Invitation }
 import ./views/sidebar { Sidebar }
@@ -45,7 +45,7 @@ view Page() {
     <EntryForm/>
     <Invitation/>
     <dialog.ConfirmDialog/>
-    <toasts.ToastList/>
+    <Messages/>
     <tooltips.Tooltips/>
   </div>
 }

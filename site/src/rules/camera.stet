@@ -2,7 +2,7 @@
 import ./lineup { Place, between }
 
 // The height of the strip of ground, where the labels go.
-const ground_depth = 76.0
+pub const ground_depth = 76.0
 
 // `covered` is how far in from the left the caption reaches, if it's over the scene.
 pub type Viewport { pub readonly width: F64, pub readonly height: F64, pub readonly covered: F64 }
