@@ -95,3 +95,10 @@ test "among things of one size the oldest is first, after a change, an Undo or a
   student.click(each("Add to mine", "Replace mine"))
   expect_oldest_first(student)
 }
+
+test "the bridge's icon is tall enough to be made out" {
+  tab = open_still()
+  tab.click("Whole ladder")
+  parts = tab.bounding_boxes(css("[aria-label='Go to The Golden Gate Bridge'] .thumbnail > *"))
+  expect parts.any(box => box.width >= 30.0 and box.height >= 20.0)
+}

@@ -21,9 +21,15 @@ pub view Figure(shape: Shape, paint: Color, ...g) {
 
 // An icon for a list or a button, which isn't to scale.
 pub view Thumbnail(shape: Shape, paint: Color) {
-  <svg class="thumbnail" viewBox="0 0 {shape.width} {shape.height}" aria-hidden="true">
-    <Figure shape={shape} paint={paint}/>
-  </svg>
+  if shape == :bridge {
+    <svg class="thumbnail art" viewBox="0 0 32 32" style.color={paint.css} aria-hidden="true">
+      <landmarks.BridgeIcon/>
+    </svg>
+  } else {
+    <svg class="thumbnail" viewBox="0 0 {shape.width} {shape.height}" aria-hidden="true">
+      <Figure shape={shape} paint={paint}/>
+    </svg>
+  }
 }
 
 // The page draws this once.

@@ -82,17 +82,30 @@ pub view EiffelTower() {
   />
 }
 
+// Its red is about as bright as the sky, so it has a darker second coat, and fog behind it.
 pub view Bridge() {
-  <rect y="8.3" width="100" height="0.7" fill="#3f8fd6"/>
-  <path d="M26 0h.9v9H26zM73.1 0h.9v9h-.9zM0 5.7h100v.6H0zM13 5h1v4h-1zM86 5h1v4h-1zM0 6h1v3H0zM99 6h1v3h-1z"/>
-  <path class="line" d="M13 5.7Q21 4.5 26.5.3 50 10.5 73.5.3 79 4.5 87 5.7" stroke-width="0.3"/>
-  for offset in -21..=21 by 2 {
-    <path
-      class="line"
-      d="M{50 + offset} 6V{5.4 - F64(offset * offset) / 108.0}"
-      stroke-width="0.1"
-    />
-  }
+  <path d="M0 9V4q3-3 8-2 4-2 9-1 10-2 19 0 7-1 14 .5Q57 0 64 1q9-2 19 0 5-1 9 1 5-1 8 2v5z" fill="#f4f8ff"/>
+  <rect y="8.2" width="100" height="0.8" fill="#2467b0"/>
+  <Steelwork/>
+  <g color="#8f0d00" opacity="0.5"><Steelwork/></g>
+}
+
+view Steelwork() {
+  <g fill="currentColor">
+    <path d="M25.2 0h2.6v9h-2.6zM72.2 0h2.6v9h-2.6zM0 5.6h100v1.7H0zM12 5h2v4h-2zM86 5h2v4h-2zM0 6h2v3H0zM98 6h2v3h-2z"/>
+    <path class="line" d="M13 5.7Q21 4.5 26.5.6 50 9.6 73.5.6 79 4.5 87 5.7" stroke-width="1.1"/>
+    for offset in -21..=21 by 3 {
+      <path class="line" d="M{50 + offset} 6V{5.1 - F64(offset * offset) / 123.0}" stroke-width="0.4"/>
+    }
+  </g>
+}
+
+// In its true proportions, the bridge would be three pixels tall in a list.
+pub view BridgeIcon() {
+  <rect y="27" width="32" height="3" rx="1" fill="#5aa5ea"/>
+  <path d="M6 4h3v24H6zM23 4h3v24h-3zM0 20h32v3H0z"/>
+  <path class="line" d="M1 18q4-4 6.5-12Q16 27 24.5 6q2.5 8 6.5 12" stroke-width="1.6"/>
+  <path class="line" d="M12.5 15v6M16 17v4M19.5 15v6"/>
 }
 
 pub view Mountain() {
