@@ -9,3 +9,6 @@
 }
 
 .in-sky :global(.toasts) { --toasts-inset: var(--room-top) 1rem auto auto }
+
+/* The pile would cut off a shadow. */
+.messages :global(.toast) { box-shadow: inset 0 0 0 1px var(--edge) }
