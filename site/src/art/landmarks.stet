@@ -84,7 +84,10 @@ pub view EiffelTower() {
 
 // Its red is about as bright as the sky, so it has a darker second coat, and fog behind it.
 pub view Bridge() {
-  <path d="M0 9V4q3-3 8-2 4-2 9-1 10-2 19 0 7-1 14 .5Q57 0 64 1q9-2 19 0 5-1 9 1 5-1 8 2v5z" fill="#f4f8ff"/>
+  <path
+    d="M0 9V4q3-3 8-2 4-2 9-1 10-2 19 0 7-1 14 .5Q57 0 64 1q9-2 19 0 5-1 9 1 5-1 8 2v5z"
+    fill="#f4f8ff"
+  />
   <rect y="8.2" width="100" height="0.8" fill="#2467b0"/>
   <Steelwork/>
   <g color="#8f0d00" opacity="0.5"><Steelwork/></g>
@@ -95,7 +98,11 @@ view Steelwork() {
     <path d="M25.2 0h2.6v9h-2.6zM72.2 0h2.6v9h-2.6zM0 5.6h100v1.7H0zM12 5h2v4h-2zM86 5h2v4h-2zM0 6h2v3H0zM98 6h2v3h-2z"/>
     <path class="line" d="M13 5.7Q21 4.5 26.5.6 50 9.6 73.5.6 79 4.5 87 5.7" stroke-width="1.1"/>
     for offset in -21..=21 by 3 {
-      <path class="line" d="M{50 + offset} 6V{5.1 - F64(offset * offset) / 123.0}" stroke-width="0.4"/>
+      <path
+        class="line"
+        d="M{50 + offset} 6V{5.1 - F64(offset * offset) / 123.0}"
+        stroke-width="0.4"
+      />
     }
   </g>
 }

@@ -60,9 +60,7 @@ pub view Invitation() {
           <div class="row">
             <button class="ghost end" on.click={dismiss()}>"Not now"</button>
             <button on.click={replace_mine(entries)}>"Replace mine"</button>
-            <button class="primary" autofocus on.click={add_to_mine(entries)}>
-              "Add to mine"
-            </button>
+            <button class="primary" autofocus on.click={add_to_mine(entries)}>"Add to mine"</button>
           </div>
         } else {
           <h2>"This link can't be read"</h2>

@@ -29,8 +29,8 @@ live named = if scene.is_comparing {
   guide.shown_stop?.thing else scene.things[scene.nearest]
 }
 
-// On a trip, the card names each thing that's passed. The list goes straight to the last of them, so
-// that a row doesn't run away when it's clicked.
+// On a trip, the card names each thing that's passed. The list goes straight to the last of them,
+// so that a row doesn't run away when it's clicked.
 live followed = if scene.is_comparing { @named.id } else { scene.destination.id }
 
 pub view Sidebar() {

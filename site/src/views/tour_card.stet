@@ -19,8 +19,24 @@ pub view TourCard(stop: Stop) {
       </div>
     }
     <div class="row">
-      <button class="ghost" disabled={stop.index == 0} on.click={guide.go_back(); scene.scroll_into_view()}>"Back"</button>
-      <button class="primary end" autofocus on.click={guide.go_on(); scene.scroll_into_view()}>
+      <button
+        class="ghost"
+        disabled={stop.index == 0}
+        on.click={
+          guide.go_back()
+          scene.scroll_into_view()
+        }
+      >
+        "Back"
+      </button>
+      <button
+        class="primary end"
+        autofocus
+        on.click={
+          guide.go_on()
+          scene.scroll_into_view()
+        }
+      >
         if stop.next_stop is none { "Finish" } else { "Next stop" <Icon name={icons.arrow_right}/> }
       </button>
     </div>
