@@ -18,83 +18,109 @@ const pea = Unit.centimeter.length()
 pub fn pea_analogy(part: Thing, whole: Thing, ladder: Ladder, system: System) -> Text? {
   if whole.length.is_at_most(part.length.tenfold()) { return none }
   scaled = pea.enlarged(whole.length, part.length)
-  named = ladder.rungs[try nearest_rung(part, whole, ladder.rungs)]
+  (named, relation) = try likeness(part, whole, ladder)
   "If {mid_sentence(part.entry.name)} were the size of a pea, {mid_sentence(whole.entry.name)}"
     + " would measure {size_text(scaled, system)}."
-    + " That's {Gap(part, whole, named).relation().words} {mid_sentence(named.entry.name)}."
+    + " That's {relation.words} {mid_sentence(named.entry.name)}."
 }
 
-// The scaled size, and that of another thing. Both are multiplied by the part's length, so that
-// nothing has to be divided or rounded.
-type Gap { scaled: big.Integer, other: big.Integer }
-  claim @scaled.value() > 0 and @other.value() > 0
+// The thing that the sentence ends with. Every size here is multiplied by the part's length, so
+// that nothing has to be divided or rounded.
+fn likeness(part: Thing, whole: Thing, ladder: Ladder) -> (Thing, Relation)? {
+  // A pea is a centimeter, which is 10^73 ticks.
+  spec exact = whole.length.value() * big.power(10, 73)
+  spec others = ladder.rungs.filter(rung => rung.id != part.id and rung.id != whole.id)
 
-fn Gap.new(part: Thing, whole: Thing, other: Thing) -> Gap {
-  // A centimeter is 10^73 ticks.
-  claim result.scaled.value() == whole.length.value() * big.power(10, 73)
-  claim result.other.value() == other.length.value() * part.length.value()
+  claim (result is none) == others.is_empty()
+  claim if result is some((named, relation)) { is_true(relation, exact, times(named, part)) }
 
-  Gap {
-    scaled: whole.length.ticks.mul(pea.ticks),
-    other: other.length.ticks.mul(part.length.ticks),
+  // Nothing else is nearer, and nothing that stands before it is as near.
+  claim if result is some((named, _)) {
+    any best, chosen in others {
+      chosen == named and every at, other in others {
+        beats(exact, times(chosen, part), times(other, part), at >= best)
+      }
+    }
+  }
+
+  choices = ladder.rungs.filter(rung => rung.id != part.id and rung.id != whole.id)
+  if choices.is_empty() { return none }
+  scaled = whole.length.ticks.mul(pea.ticks)
+  sizes = choices.map(choice => choice.length.ticks.mul(part.length.ticks))
+  found = find_nearest(scaled, sizes)
+  (choices[found], relate(scaled, sizes[found]))
+}
+
+spec fn times(thing: Thing, part: Thing) -> Int { thing.length.value() * part.length.value() }
+
+spec fn is_true(relation: Relation, scaled: Int, size: Int) -> Bool {
+  is_close = 10 * max(scaled, size) <= 11 * min(scaled, size)
+  match relation {
+    :about => is_close
+    :more => not is_close and scaled > size
+    :less => not is_close and scaled < size
   }
 }
 
-spec fn Gap.high(self) -> Int { max(@scaled.value(), @other.value()) }
-
-spec fn Gap.low(self) -> Int { min(@scaled.value(), @other.value()) }
-
-fn Gap.in_order(self) -> (big.Integer, big.Integer) {
-  claim result.0.value() == @low() and result.1.value() == @high()
-
-  if @scaled.compare(@other) <= 0 { (@scaled, @other) } else { (@other, @scaled) }
+// Whether `size` is nearer by ratio to `scaled` than `rival` is.
+spec fn beats(scaled: Int, size: Int, rival: Int, wins_tie: Bool) -> Bool {
+  (ours, theirs) = (max(scaled, size) * min(scaled, rival), max(scaled, rival) * min(scaled, size))
+  ours < theirs or (wins_tie and ours == theirs)
 }
 
-fn Gap.relation(self) -> Relation {
-  claim (result == :about) == (10 * @high() <= 11 * @low())
-  claim if result == :more { @scaled.value() > @other.value() }
-  claim if result == :less { @scaled.value() < @other.value() }
-
-  if @scaled.mul_int(10).compare(@other.mul_int(11)) > 0 { return :more }
-  if @other.mul_int(10).compare(@scaled.mul_int(11)) > 0 { return :less }
+fn relate(scaled: big.Integer, size: big.Integer) -> Relation {
+  if scaled.mul_int(10).compare(size.mul_int(11)) > 0 { return :more }
+  if size.mul_int(10).compare(scaled.mul_int(11)) > 0 { return :less }
   :about
 }
 
-// Whether its larger size is fewer times its smaller than the rival's is.
-fn Gap.is_narrower(self, rival: Gap) -> Bool {
-  claim result == (@high() * rival.low() < rival.high() * @low())
+fn find_nearest(scaled: big.Integer, sizes: [big.Integer]) -> Int {
+  proved require sizes.size > 0 and scaled.value() > 0 and every size in sizes { size.value() > 0 }
 
-  ((low, high), (rival_low, rival_high)) = (@in_order(), rival.in_order())
+  claim 0 <= result < sizes.size
+  claim every at, size in sizes {
+    beats(scaled.value(), sizes[result].value(), size.value(), at >= result)
+  }
+
+  var best = 0
+  for at in 1..sizes.size {
+    invariant 0 <= best < at
+    invariant every i in 0..at {
+      beats(scaled.value(), sizes[best].value(), sizes[i].value(), i >= best)
+    }
+
+    if is_nearer(scaled, sizes[at], sizes[best]) {
+      prove every i in 0..at {
+        beats(scaled.value(), sizes[at].value(), sizes[i].value(), false)
+      } by {
+        beating_carries_over(
+          scaled.value(),
+          sizes[at].value(),
+          sizes[best].value(),
+          sizes[i].value(),
+        )
+      }
+
+      best = at
+    }
+  }
+
+  best
+}
+
+fn is_nearer(scaled: big.Integer, size: big.Integer, rival: big.Integer) -> Bool {
+  claim result == beats(scaled.value(), size.value(), rival.value(), false)
+
+  ((low, high), (rival_low, rival_high)) = (in_order(scaled, size), in_order(scaled, rival))
   high.mul(rival_low).compare(rival_high.mul(low)) < 0
 }
 
-fn nearest_rung(part: Thing, whole: Thing, rungs: [Thing]) -> Size? {
-  claim if result is some(best) {
-    best < rungs.size and rungs[best].id != part.id and rungs[best].id != whole.id
-  }
-
-  // Apart from those two, nothing is nearer, and nothing before it is as near.
-  claim every at, rung in rungs {
-    rung.id == part.id
-      or rung.id == whole.id
-      or (result is some(best) and beats(part, whole, rungs, best, at))
-  }
-
-  var nearest: Size? = none
-  for at, rung in rungs {
-    if rung.id == part.id or rung.id == whole.id { continue }
-    if nearest is some(best)
-        and not Gap(part, whole, rung).is_narrower(Gap(part, whole, rungs[best])) {
-      continue
-    }
-
-    nearest = at
-  }
-
-  nearest
+fn in_order(a: big.Integer, b: big.Integer) -> (big.Integer, big.Integer) {
+  if a.compare(b) <= 0 { (a, b) } else { (b, a) }
 }
 
-spec fn beats(part: Thing, whole: Thing, rungs: [Thing], best: Int, at: Int) -> Bool {
-  (ours, theirs) = (Gap(part, whole, rungs[best]), Gap(part, whole, rungs[at]))
-  if at < best { ours.is_narrower(theirs) } else { not theirs.is_narrower(ours) }
+proof fn beating_carries_over(scaled: Int, a: Int, b: Int, c: Int) {
+  require scaled > 0, a > 0, b > 0, c > 0, beats(scaled, a, b, false), beats(scaled, b, c, true)
+
+  claim beats(scaled, a, c, false)
 }

@@ -29,7 +29,9 @@ pub fn Roster.rebuild(rows: [SavedRow], next_number: i32?) -> Roster {
     }
   }
 
-  for row in rows {
+  for at, row in rows {
+    invariant is_permutation(roster.entries.values(), rows[..at].filter_map(done => done.entry))
+
     entry = row.entry else continue
     if row.number is some(number) and not roster.entries.has(number) {
       roster.put(number, entry)
@@ -119,6 +121,7 @@ pub fn Roster.restore(edit self, number: Int, entry: Entry) {
 // Adds those of someone else's entries that aren't here already.
 pub fn Roster.receive(edit self, shared: [Entry]) {
   claim every number, saved in old @entries { @entries.get(number) == saved }
+  claim every number, _ in @entries { (old @entries).has(number) or number >= old @next_number }
 
   var ours = @entries.values()
   for offered in shared {
@@ -147,27 +150,48 @@ pub fn Roster.replace(edit self, named: [Original], shared: [Entry]) -> List<Ori
 
   removed = named.filter(shown => @entries.get(shown.number) == shown.entry)
   @entries.retain((number, entry) => not named.has(Original { number, entry }))
+  prove every number, entry in old @entries {
+    @entries.has(number) == not named.has(Original { number, entry })
+  }
+
   @receive(shared)
   removed
+}
+
+// There are as many of each entry as there were, whatever their numbers.
+spec fn has_same_entries(now: Roster, before: Roster) -> Bool {
+  every entry: Entry {
+    now.entries.values().count(saved => saved == entry)
+      == before.entries.values().count(saved => saved == entry)
+  }
 }
 
 // Makes entries of one size stand as they do in a link. One that's too old for its place there is
 // given a new number.
 pub fn Roster.follow_order(edit self, shared: [Entry]) {
-  claim is_permutation(@entries.values(), (old @entries).values())
+  claim has_same_entries(self, old self)
 
   var unpaired = @entries.keys().sorted(), latest = Map<Length, Int>()
   for offered in shared {
+    invariant has_same_entries(self, old self)
+
     at = unpaired.find_where(ours => @entries.get(ours) == offered) else continue
     var number = unpaired.remove(at)
     length = offered.measure.length()
-    if latest.get(length) is some(before) and number < before {
-      _ = @remove(number)
-      number = @add(offered)
-    }
-
+    if latest.get(length) is some(before) and number < before { number = @renew(number) }
     latest[length] = number
   }
+}
+
+fn Roster.renew(edit self, number: Int) -> Int {
+  require @entries.has(number)
+
+  claim has_same_entries(self, old self)
+
+  moved = @entries.swap_remove(number) else panic("it's there")
+  @entries[@next_number] = moved
+  @next_number += 1
+  @next_number - 1
 }
 
 // Takes out one entry that's just like this, if there is one, so that it can't stand for two twins.
