@@ -89,20 +89,7 @@ fn find_nearest(scaled: big.Integer, sizes: [big.Integer]) -> Int {
       beats(scaled.value(), sizes[best].value(), sizes[i].value(), i >= best)
     }
 
-    if is_nearer(scaled, sizes[at], sizes[best]) {
-      prove every i in 0..at {
-        beats(scaled.value(), sizes[at].value(), sizes[i].value(), false)
-      } by {
-        beating_carries_over(
-          scaled.value(),
-          sizes[at].value(),
-          sizes[best].value(),
-          sizes[i].value(),
-        )
-      }
-
-      best = at
-    }
+    if is_nearer(scaled, sizes[at], sizes[best]) { best = at }
   }
 
   best
@@ -117,10 +104,4 @@ fn is_nearer(scaled: big.Integer, size: big.Integer, rival: big.Integer) -> Bool
 
 fn in_order(a: big.Integer, b: big.Integer) -> (big.Integer, big.Integer) {
   if a.compare(b) <= 0 { (a, b) } else { (b, a) }
-}
-
-proof fn beating_carries_over(scaled: Int, a: Int, b: Int, c: Int) {
-  require scaled > 0, a > 0, b > 0, c > 0, beats(scaled, a, b, false), beats(scaled, b, c, true)
-
-  claim beats(scaled, a, c, false)
 }

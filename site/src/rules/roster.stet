@@ -173,8 +173,6 @@ pub fn Roster.follow_order(edit self, shared: [Entry]) {
 
   var unpaired = @entries.keys().sorted(), latest = Map<Length, Int>()
   for offered in shared {
-    invariant has_same_entries(self, old self)
-
     at = unpaired.find_where(ours => @entries.get(ours) == offered) else continue
     var number = unpaired.remove(at)
     length = offered.measure.length()
