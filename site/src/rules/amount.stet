@@ -15,7 +15,7 @@ pub type Exponent = Int where -max_exponent <= it <= max_exponent
 pub data Amount { digits: Digits, exponent: Exponent }
 pub Amount is Json
 
-pub type Misreading = not_a_number | not_positive | too_many_digits | too_small | too_large
+pub type Misreading = not_a_number | not_positive | too_many_digits | too_small | too_large | inexact_fraction
 
 pub spec fn Amount.number(self) -> Number { Number { digits: @digits, exponent: @exponent } }
 

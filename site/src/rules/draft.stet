@@ -15,14 +15,15 @@ pub data Draft {
   picked_color: Color? = none,
 }
 
-pub table Problem | message: Str {
-  no_name         | "Give it a name."
-  long_name       | "Keep the name to 40 characters."
-  not_a_number    | "Type the size as a plain number, such as 0.5, 1,200 or 3e-9."
-  not_positive    | "The size has to be more than zero."
-  too_many_digits | "Round the size to 15 digits or fewer."
-  too_small       | "That's below the ladder, which starts at 1 femtometer, about half a proton."
-  too_large       | "That's above the ladder, which ends at 10²⁵ meters, about a billion light-years."
+pub table Problem  | message: Str {
+  no_name          | "Give it a name."
+  long_name        | "Keep the name to 40 characters."
+  not_a_number     | "Type the size as a plain number, such as 0.5, 1,200 or 3e-9."
+  not_positive     | "The size has to be more than zero."
+  too_many_digits  | "Round the size to 15 digits or fewer."
+  inexact_fraction | "That fraction has no exact decimal of up to 15 figures, so give one such as 0.33."
+  too_small        | "That's below the ladder, which starts at 1 femtometer, about half a proton."
+  too_large        | "That's above the ladder, which ends at 10²⁵ meters, about a billion light-years."
 }
 
 // A shape that the form offers, with its usual color and the words that suggest it.
@@ -96,11 +97,12 @@ pub fn Draft.measure(self) -> Measure {
 }
 
 table problem_for(misreading: amount.Misreading) -> Problem {
-  :not_a_number    => :not_a_number
-  :not_positive    => :not_positive
-  :too_many_digits => :too_many_digits
-  :too_small       => :too_small
-  :too_large       => :too_large
+  :not_a_number     => :not_a_number
+  :not_positive     => :not_positive
+  :too_many_digits  => :too_many_digits
+  :too_small        => :too_small
+  :too_large        => :too_large
+  :inexact_fraction => :inexact_fraction
 }
 
 pub fn Draft.entry(self) -> Entry {

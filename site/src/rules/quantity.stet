@@ -1,0 +1,88 @@
+// A number in any of the ways that people write one, such as "3 1/2" or "2.5 million".
+import big
+import ./amount { Amount, Digits, Exponent, Misreading, max_exponent }
+
+// Each text here is for `Amount.parse` to read, so "2.5 million" is the decimal "2.5e6".
+pub type Quantity = decimal(Text) | fraction(whole: Text, above: Text, below: Text)
+
+table Multiplier | power: Int {
+  thousand       | 3
+  million        | 6
+  billion        | 9
+  trillion       | 12
+}
+
+// Cuts up some text that's in lower case. The pieces needn't be numbers, until they're read.
+pub fn Quantity.of(text: Str) -> Quantity {
+  if text.cut('/') is (before, some(below)) {
+    (whole, some(above)) = before.trim().cut_last(' ') else return :fraction("0", before, below)
+    return :fraction(whole, above, below)
+  }
+
+  if text.cut('x') is (figures, some(factor)) and factor.cut('^') is (base, some(power)) {
+    if base.trim() == "10" { return :decimal("{figures.trim()}e{power.trim()}") }
+  }
+
+  for word in Multiplier.all {
+    figures = text.trim().strip_suffix(word.name) else continue
+    return :decimal("{figures.trim()}e{word.power}")
+  }
+
+  :decimal(text)
+}
+
+// Numbers are worked out as whole numbers of parts, each of which is the least that an Amount can
+// say. This many make 1.
+const one = big.Integer.from_int(10).pow(max_exponent)
+
+pub fn Quantity.amount(self) -> Amount {
+  if self is :decimal(text) { Amount.parse(text) } else { amount_of(@parts()) }
+}
+
+fn Quantity.parts(self) -> big.Integer {
+  match self {
+    :decimal(text) => decimal_parts(text)
+    :fraction(whole, above, below) => fraction_parts(whole, above, below)
+  }
+}
+
+// Unlike an Amount, this may be zero, as the whole part of "3/4" is.
+fn decimal_parts(text: Str) -> big.Integer {
+  amount = Amount.parse(text) catch misreading {
+    if misreading != :not_positive or text.has('-') { fail misreading }
+    return big.Integer.from_int(0)
+  }
+
+  big.Integer.from_int(10).pow(amount.exponent + max_exponent).mul_int(amount.digits)
+}
+
+fn fraction_parts(whole: Str, above: Str, below: Str) -> big.Integer {
+  if [whole, above, below].any(text => text.has('.') or text.has('e')) {
+    fail Misreading.not_a_number
+  }
+
+  (units, top, bottom) = (decimal_parts(whole), decimal_parts(above), decimal_parts(below))
+  division = top.mul(one).div_rem_floor(bottom) else fail Misreading.inexact_fraction
+
+  // "3 11/2" is likelier to be a slip than 8.5.
+  if not units.is_zero() and top.compare(bottom) >= 0 { fail Misreading.not_a_number }
+  if not division.remainder.is_zero() { fail Misreading.inexact_fraction }
+  units.add(division.quotient)
+}
+
+// The Amount that has just this many parts.
+fn amount_of(parts: big.Integer) -> Amount {
+  if parts.sign() <= 0 { fail Misreading.not_positive }
+  var rest = copy parts, exponent = -max_exponent
+  loop {
+    tenth = rest.div_rem_floor(big.Integer.from_int(10)) else panic("ten isn't zero")
+    if not tenth.remainder.is_zero() { break }
+    (rest, exponent) = (tenth.quotient, exponent + 1)
+  }
+
+  figures = rest.to_int() else fail Misreading.too_many_digits
+  Amount {
+    digits: Digits.of(figures) else fail Misreading.too_many_digits,
+    exponent: Exponent.of(exponent) else fail Misreading.too_large,
+  }
+}
