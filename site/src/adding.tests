@@ -1,7 +1,7 @@
 import json
 import test_tabs { BrowserTab, css }
 import ./reading {
-  add, caption_title, drawn, drawn_ratio, expect_drawn_as, fill_in, listed, open_still,
+  add, caption_title, drawn, drawn_ratio, expect_drawn_as, fill_in, listed, open_still, open_with,
 }
 import ./rules/draft { offers }
 import ./rules/examples { entry }
@@ -49,6 +49,46 @@ test "each mistake is explained, and adds nothing" {
   }
 
   tab.click("Cancel")
+  expect listed(tab).size == 3
+}
+
+test "a size is read as people write it, and its own unit beats the menu's" {
+  set_time_limit(120s)
+
+  tab = open_with([])
+  for (typed, row) in [
+    ("4 ft 7 in", "1.4 m (55 in)"),
+    ("4'7\"", "1.4 m (55 in)"),
+    ("4’ 7”", "1.4 m (55 in)"),
+    ("3 1/2 Inches", "8.89 cm (3.5 in)"),
+    ("3/4", "7.5 mm (0.75 cm)"),
+    ("2.5 million km", "2.5 million km (2,500,000 km)"),
+    ("3 x 10^8 metres", "300,000 km (300,000,000 m)"),
+    ("2e-1m", "20 cm (0.2 m)"),
+  ] {
+    add(tab, "It", typed, "centimeters")
+    expect tab.texts(css("aside li small")) == [row]
+    tab.click("Remove It")
+  }
+}
+
+test "any other size is refused, with what would work" {
+  tab = open_still()
+  tab.click("Add a thing")
+  for (typed, words) in [
+    ("1/3 m", "no exact decimal"),
+    ("1/0", "no exact decimal"),
+    ("4 ft 12 in", "under 12 inches"),
+    ("4.5 ft 2 in", "whole feet"),
+    ("1,5 m", "plain number"),
+    ("12 bananas", "a unit such as"),
+    ("2 trillion ly", "above the ladder"),
+  ] {
+    fill_in(tab, "Thing", typed, "centimeters")
+    tab.click("Put it on the ladder")
+    expect tab.has_text(css("form .alert"), words)
+  }
+
   expect listed(tab).size == 3
 }
 

@@ -15,7 +15,16 @@ pub type Exponent = Int where -max_exponent <= it <= max_exponent
 pub data Amount { digits: Digits, exponent: Exponent }
 pub Amount is Json
 
-pub type Misreading = not_a_number | not_positive | too_many_digits | too_small | too_large | inexact_fraction
+// Why a number or a size couldn't be read.
+pub type Misreading =
+  | not_a_number
+  | not_positive
+  | too_many_digits
+  | too_small
+  | too_large
+  | inexact_fraction
+  | unknown_unit
+  | not_feet_and_inches
 
 pub spec fn Amount.number(self) -> Number { Number { digits: @digits, exponent: @exponent } }
 

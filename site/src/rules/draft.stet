@@ -4,6 +4,7 @@ import ./amount { Amount }
 import ./length { Measure, Unit }
 import ./numeral { number_in }
 import ./shapes { Color, Shape }
+import ./size { read_size }
 import ./thing { Entry, Name, bottom, is_in_reach, max_name_length, top }
 
 // Until a shape or a color is picked, it follows the name.
@@ -15,15 +16,17 @@ pub data Draft {
   picked_color: Color? = none,
 }
 
-pub table Problem  | message: Str {
-  no_name          | "Give it a name."
-  long_name        | "Keep the name to 40 characters."
-  not_a_number     | "Type the size as a plain number, such as 0.5, 1,200 or 3e-9."
-  not_positive     | "The size has to be more than zero."
-  too_many_digits  | "Round the size to 15 digits or fewer."
-  inexact_fraction | "That fraction has no exact decimal of up to 15 figures, so give one such as 0.33."
-  too_small        | "That's below the ladder, which starts at 1 femtometer, about half a proton."
-  too_large        | "That's above the ladder, which ends at 10²⁵ meters, about a billion light-years."
+pub table Problem     | message: Str {
+  no_name             | "Give it a name."
+  long_name           | "Keep the name to 40 characters."
+  not_a_number        | "Give the size as a plain number such as 1.29 or 1,200, or like 3 1/2 in, 4 ft 7 in, 2.5 million km or 3 x 10^8 m."
+  not_positive        | "The size has to be more than zero."
+  too_many_digits     | "Round the size to 15 digits or fewer."
+  inexact_fraction    | "That fraction has no exact decimal of up to 15 figures, so give one such as 0.33."
+  unknown_unit        | "Use a unit such as mm, cm, m, km, in, ft, mi or light-years, with nothing after it."
+  not_feet_and_inches | "Give whole feet and under 12 inches, such as 4 ft 7 in or 4'7\"."
+  too_small           | "That's below the ladder, which starts at 1 femtometer, about half a proton."
+  too_large           | "That's above the ladder, which ends at 10²⁵ meters, about a billion light-years."
 }
 
 // A shape that the form offers, with its usual color and the words that suggest it.
@@ -81,28 +84,32 @@ pub fn Draft.of(entry: Entry) -> Draft {
 }
 
 pub fn Draft.measure(self) -> Measure {
-  claim if succeeds {
-    number_in(@number) == result.amount.number() and result.unit == @unit
+  claim succeeds == (read_size(@number, @unit) returns typed and is_in_reach(typed.length()))
+  claim if succeeds { result == read_size(@number, @unit) }
+
+  // A plain number is just that many of the chosen unit, and is accepted if that's on the ladder.
+  claim if Amount.parse(@number) returns typed {
+    succeeds == is_in_reach(Measure { amount: typed, unit: @unit }.length())
+      and if succeeds {
+        number_in(@number) == result.amount.number() and result.unit == @unit
+      }
   }
 
-  claim succeeds
-    == (Amount.parse(@number) returns typed
-      and is_in_reach(Measure { amount: typed, unit: @unit }.length()))
-
-  amount = Amount.parse(@number) catch misreading { fail problem_for(misreading) }
-  measure = Measure { amount, unit: @unit }
+  measure = read_size(@number, @unit) catch misreading { fail problem_for(misreading) }
   if not bottom().is_at_most(measure.length()) { fail Problem.too_small }
   if not measure.length().is_at_most(top()) { fail Problem.too_large }
   measure
 }
 
 table problem_for(misreading: amount.Misreading) -> Problem {
-  :not_a_number     => :not_a_number
-  :not_positive     => :not_positive
-  :too_many_digits  => :too_many_digits
-  :too_small        => :too_small
-  :too_large        => :too_large
-  :inexact_fraction => :inexact_fraction
+  :not_a_number        => :not_a_number
+  :not_positive        => :not_positive
+  :too_many_digits     => :too_many_digits
+  :too_small           => :too_small
+  :too_large           => :too_large
+  :inexact_fraction    => :inexact_fraction
+  :unknown_unit        => :unknown_unit
+  :not_feet_and_inches => :not_feet_and_inches
 }
 
 pub fn Draft.entry(self) -> Entry {

@@ -12,6 +12,13 @@ table Multiplier | power: Int {
   trillion       | 12
 }
 
+// How many bytes a word such as " million" takes at the start of some text, if it's there.
+pub fn multiplier_size(text: Str) -> Size {
+  rest = text.trim_start()
+  word = Multiplier.all.first_where(known => rest.starts_with(known.name)) else return 0
+  text.size - rest.size + word.name.size
+}
+
 // Cuts up some text that's in lower case. The pieces needn't be numbers, until they're read.
 pub fn Quantity.of(text: Str) -> Quantity {
   if text.cut('/') is (before, some(below)) {
@@ -39,6 +46,17 @@ pub fn Quantity.amount(self) -> Amount {
   if self is :decimal(text) { Amount.parse(text) } else { amount_of(@parts()) }
 }
 
+// Adds up whole feet and under twelve inches.
+pub fn in_inches(feet: Quantity, inches: Quantity) -> Amount {
+  (large, small) = (feet.parts(), inches.parts())
+  whole_feet = large.div_rem_floor(one) else panic("one isn't zero")
+  if not whole_feet.remainder.is_zero() or small.compare(one.mul_int(12)) >= 0 {
+    fail Misreading.not_feet_and_inches
+  }
+
+  amount_of(large.mul_int(12).add(small))
+}
+
 fn Quantity.parts(self) -> big.Integer {
   match self {
     :decimal(text) => decimal_parts(text)
@@ -46,7 +64,7 @@ fn Quantity.parts(self) -> big.Integer {
   }
 }
 
-// Unlike an Amount, this may be zero, as the whole part of "3/4" is.
+// Unlike an Amount, this may be zero, as the inches in "5 ft 0 in" are.
 fn decimal_parts(text: Str) -> big.Integer {
   amount = Amount.parse(text) catch misreading {
     if misreading != :not_positive or text.has('-') { fail misreading }

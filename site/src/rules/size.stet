@@ -1,0 +1,72 @@
+// A size as people write it, such as "129", "3 1/2 Inches" or "4 ft 7 in".
+import unicode
+import ./amount { Amount, Misreading }
+import ./length { Measure, Unit }
+import ./quantity { Quantity, in_inches, multiplier_size }
+
+// These are in lower case, with "meter" for "metre".
+table names_of(unit: Unit) -> Str {
+  :femtometer        => "fm,femtometer,femtometers"
+  :picometer         => "pm,picometer,picometers"
+  :nanometer         => "nm,nanometer,nanometers"
+  :micrometer        => "um,micrometer,micrometers"
+  :millimeter        => "mm,millimeter,millimeters"
+  :centimeter        => "cm,centimeter,centimeters"
+  :meter             => "m,meter,meters"
+  :kilometer         => "km,kilometer,kilometers"
+  :inch              => "in,inch,inches,\""
+  :foot              => "ft,foot,feet,'"
+  :yard              => "yd,yard,yards"
+  :mile              => "mi,mile,miles"
+  :astronomical_unit => "au,astronomical unit,astronomical units"
+  :light_year        => "ly,light-year,light-years,light year,light years"
+}
+
+// The micro sign looks just like a Greek mu, and has that letter's capital.
+const respellings: List<(Text, Text)> = [
+  ("×", "x"), ("‘", "'"), ("’", "'"), ("“", "\""), ("”", "\""), ("metre", "meter"),
+  ("\u{b5}", "u"), ("\u{3bc}", "u"), ("\u{39c}", "u"),
+]
+
+// A size that has been cut into its pieces. `feet` are those that come before some inches.
+pub data Written { feet: Quantity?, quantity: Quantity, unit: Unit? }
+
+pub fn Written.of(written: Str) -> Written {
+  var text = unicode.words(written).join(" ").lower_ascii()
+  for (odd, usual) in respellings { text = text.replace(odd, usual) }
+
+  // No unit has a digit in it, so the number ends at its last one, or at a word such as "million".
+  var end = 1 + (text.bytes.find_last_where(c => c.is_digit()) else fail Misreading.not_a_number)
+  if text.get(end) == '.' { end += 1 }
+  end += multiplier_size(text[end..])
+  (number, unit) = (text[..end], unit_named(text[end..].trim()))
+
+  for foot in names_of(:foot).split(',') {
+    (feet, some(inches)) = number.cut_text(foot) else continue
+    if unit != :inch { fail Misreading.not_feet_and_inches }
+    return Written { feet: Quantity.of(feet), quantity: Quantity.of(inches), unit }
+  }
+
+  Written { feet: none, quantity: Quantity.of(number), unit }
+}
+
+fn unit_named(name: Str) -> Unit? {
+  if name.is_empty() { return none }
+  Unit.all.first_where(unit => names_of(unit).split(',').any(known => known == name))
+    else fail Misreading.unknown_unit
+}
+
+// `usual_unit` serves if none was written.
+pub fn Written.measure(self, usual_unit: Unit) -> Measure {
+  amount = if @feet is some(feet) { in_inches(feet, @quantity) } else { @quantity.amount() }
+  Measure { amount, unit: @unit else usual_unit }
+}
+
+pub fn read_size(text: Str, usual_unit: Unit) -> Measure {
+  claim if Amount.parse(text) returns typed {
+    succeeds and result == Measure { amount: typed, unit: usual_unit }
+  }
+
+  amount = Amount.parse(text) catch _ { return Written.of(text).measure(usual_unit) }
+  Measure { amount, unit: usual_unit }
+}
