@@ -19,6 +19,7 @@ pub data Draft {
 pub table Problem     | message: Str {
   no_name             | "Give it a name."
   long_name           | "Keep the name to 40 characters."
+  no_size | "Put a comma, a colon or a tab between the name and the size, as in Ava, 129."
   not_a_number        | "Give the size as a plain number such as 1.29 or 1,200, or like 3 1/2 in, 4 ft 7 in, 2.5 million km or 3 x 10^8 m."
   not_positive        | "The size has to be more than zero."
   too_many_digits     | "Round the size to 15 digits or fewer."
