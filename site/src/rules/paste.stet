@@ -1,6 +1,7 @@
 // A pasted list, with one thing on each line.
 import ./draft { Draft, Problem }
 import ./length { Length, Unit }
+import ./roster { Original, Roster }
 import ./shapes { Color, Shape }
 import ./thing { Entry }
 
@@ -64,7 +65,15 @@ pub fn new_entries(lines: [Line]) -> List<Entry> {
   lines.filter_map(line => if line.fate is :new(entry) { some(entry) } else { none })
 }
 
-// The lines that stay in the box, once the rest have been dealt with.
-pub fn refused_text(lines: [Line]) -> Text {
+fn refused_text(lines: [Line]) -> Text {
   lines.filter(line => line.fate is :refused(_)).map(line => line.text).join("\n")
+}
+
+// `left_over` has the lines that stay in the box.
+pub data Outcome { added: List<Original>, left_over: Text }
+
+// The lines are judged afresh, since another tab may have changed the roster since the preview.
+pub fn Paste.add_to(self, edit roster: Roster) -> Outcome {
+  lines = @lines(roster.entries.values())
+  Outcome { added: roster.add_all(new_entries(lines)), left_over: refused_text(lines) }
 }

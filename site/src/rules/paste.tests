@@ -94,3 +94,48 @@ test "each thing answers for the earliest line of its name and length" (ours: Ro
 test "no text makes a line go missing" (text: Text) {
   expect Paste { text }.lines([]).size == text.lines().count(line => not line.is_blank())
 }
+
+fn roster_of(rows: [Row]) -> Roster {
+  var roster = Roster()
+  for row in rows { roster.add(row.entry()) }
+  roster
+}
+
+test "earlier lines are older, and pasting a list again adds nothing" (ours: Rows, rows: Rows) {
+  var roster = roster_of(ours)
+  previewed = new_entries(paste_of(rows).lines(roster.entries.values()))
+  _ = paste_of(rows).add_to(edit roster)
+  expect roster.things().map(thing => thing.entry) == ours.map(row => row.entry()) + previewed
+  expect paste_of(rows).add_to(edit roster).added.is_empty()
+}
+
+type Meddling = add(Row) | change(pick: u8) | remove(pick: u8)
+type Meddlings = List<Meddling> where it.size <= 8
+
+test "Undo removes just what was added and hasn't changed, whatever else has happened" (
+  ours: Rows,
+  rows: Rows,
+  meddlings: Meddlings,
+) {
+  var roster = roster_of(ours)
+  added = paste_of(rows).add_to(edit roster).added
+  var spared = List.filled_by(ours.size, i => i + 1)
+  for meddling in meddlings {
+    numbers = roster.entries.keys()
+    match meddling {
+      :add(row) => spared.push(roster.add(Entry { ..row.entry(), shape: :ball, color: :orange }))
+      :change(pick) => if not numbers.is_empty() {
+        number = numbers[Int(pick) % numbers.size]
+        entry = copy roster.entries[number]
+        spared.push(roster.save(Original { number, entry }, Entry { ..entry, color: :white }))
+      }
+      :remove(pick) => if not numbers.is_empty() {
+        _ = roster.remove(numbers[Int(pick) % numbers.size])
+      }
+    }
+  }
+
+  expected = roster.things().filter(thing => spared.has(thing.id.number()))
+  roster.withdraw(added)
+  expect roster.things() == expected
+}

@@ -72,6 +72,14 @@ fn Roster.put(edit self, number: Int, entry: Entry) {
 // it since.
 pub data Original { number: Int, entry: Entry }
 
+// Adds each of these, with the first as the oldest.
+pub fn Roster.add_all(edit self, entries: [Entry]) -> List<Original> {
+  var added = List<Original>()
+  for entry in entries { added.push(Original { number: @add(entry), entry }) }
+
+  added
+}
+
 // Saves what was changed from the original, or with none, adds an entry.
 pub fn Roster.save(edit self, original: Original?, typed: Entry) -> Int {
   claim if original is some(opened) { result == opened.number } else { result >= old @next_number }
@@ -149,13 +157,20 @@ pub fn Roster.replace(edit self, named: [Original], shared: [Entry]) -> List<Ori
   }
 
   removed = named.filter(shown => @entries.get(shown.number) == shown.entry)
-  @entries.retain((number, entry) => not named.has(Original { number, entry }))
-  prove every number, entry in old @entries {
+  @withdraw(named)
+  @receive(shared)
+  removed
+}
+
+// Removes these entries, but spares any that have been changed since.
+pub fn Roster.withdraw(edit self, named: [Original]) {
+  claim every number, entry in old @entries {
     @entries.has(number) == not named.has(Original { number, entry })
   }
 
-  @receive(shared)
-  removed
+  claim every number, entry in @entries { (old @entries).get(number) == entry }
+
+  @entries.retain((number, entry) => not named.has(Original { number, entry }))
 }
 
 // There are as many of each entry as there were, whatever their numbers.
