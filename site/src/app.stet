@@ -9,6 +9,7 @@ import ./views/carrying { CarriedTag }
 import ./views/comparison { Comparison }
 import ./views/entry_form { EntryForm }
 import ./views/messages { Messages }
+import ./views/paste_box { PasteBox }
 import ./views/ruler { Ruler }
 import ./views/sharing { Invitation }
 import ./views/sidebar { Sidebar }
@@ -43,6 +44,7 @@ view Page() {
     <Sidebar/>
     <CarriedTag/>
     <EntryForm/>
+    <PasteBox/>
     <Invitation/>
     <dialog.ConfirmDialog/>
     <Messages/>

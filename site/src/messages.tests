@@ -1,5 +1,5 @@
 import test_tabs { BrowserTab, css, wait }
-import ./reading { listed, open_still, open_with }
+import ./reading { listed, open_still, open_with, paste }
 import ./rules/examples { entry }
 
 with test_tabs
@@ -50,4 +50,15 @@ test "a message doesn't cover a form's buttons" {
   tab.click("Add a thing")
   expect not tab.bounding_boxes(css("footer button"))
     .any(box => box.overlaps(tab.bounding_box(css(".toast"))))
+}
+
+test "nor those of a list's box, which stays open for its refused lines" {
+  (width, height) = each((360, 740), (412, 915), (740, 360))
+  tab = open_still()
+  tab.resize(width, height)
+  paste(tab, "Name\nAva, 129")
+  tab.click("Add 1 thing")
+  for box in tab.bounding_boxes(css("footer button")) {
+    expect not box.overlaps(tab.bounding_box(css(".toast"))) and box.y + box.height < F64(height)
+  }
 }

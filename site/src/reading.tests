@@ -82,3 +82,18 @@ pub fn compare_with(tab: BrowserTab, search: Str) {
   tab.type("Stand it beside", search)
   tab.press("enter")
 }
+
+pub fn paste(tab: BrowserTab, text: Str) {
+  tab.click("Paste a list")
+  tab.type("One thing on each line", text)
+}
+
+pub const seven_lines = "Name\tHeight\nAva\t129\nBen: 1.4 m\n\nCara, 4'7\"\nDev, 1,29 m\nEli,129"
+
+// Adds Ava, Ben, Cara and Eli.
+pub fn paste_class(tab: BrowserTab) {
+  paste(tab, seven_lines)
+  tab.type("Shape", "person")
+  tab.click("Add 4 things")
+  tab.reload()
+}

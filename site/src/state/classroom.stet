@@ -3,6 +3,7 @@ import storage
 import widgets/toasts
 import ../rules/examples { bare_ladder, entry }
 import ../rules/ladder { Ladder }
+import ../rules/paste { Outcome, Paste }
 import ../rules/rescue { rescue }
 import ../rules/roster { Original, Roster }
 import ../rules/thing { Entry, Id }
@@ -86,6 +87,22 @@ action offer_undo(removed: List<Original>) {
     change(roster => {
       for gone in removed { roster.restore(gone.number, gone.entry) }
     })
+  }
+}
+
+pub fn paste(pasted: Paste) -> Outcome {
+  outcome = change(roster => pasted.add_to(edit roster))
+  announce(outcome.added)
+  outcome
+}
+
+action announce(added: List<Original>) {
+  overlap if running
+
+  // Another tab can get in between the preview and the click.
+  if added.is_empty() { return toasts.show("Those things are already here.") }
+  if await toasts.show_with_button("Added {added.size.with_noun("thing", "things")}.", "Undo") {
+    change(roster => roster.withdraw(added))
   }
 }
 

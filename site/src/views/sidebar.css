@@ -46,7 +46,8 @@ small { display: block; color: #b4bdd8 }
 /* A finger drags a row by its picture, and scrolls the list by anything else. */
 .visit :global(.thumbnail) { cursor: grab; touch-action: none }
 
-.add { flex: none; min-height: 40px; border: 1px solid var(--gold); background: #ffc94d14; color: var(--gold) }
+.adding { flex: none; display: flex; gap: 8px }
+.adding button { flex: 1; min-height: 40px; padding-inline: 8px; border: 1px solid var(--gold); background: #ffc94d14; color: var(--gold) }
 .sparse { padding-top: 10px; border-top: 1px solid var(--edge); color: #b4bdd8; font-size: 0.82rem }
 
 @media (max-width: 960px), (max-height: 520px) {

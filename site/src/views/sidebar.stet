@@ -4,7 +4,6 @@ import page
 import widgets/tabs
 import ../art/figures { Thumbnail }
 import ../rules/thing { Id, Thing }
-import ../rules/wording { measure_text }
 import ../state/carry
 import ../state/classroom
 import ../state/guide
@@ -12,6 +11,7 @@ import ../state/scene
 import ../state/units
 import ./entry_form
 import ./hints { Hints }
+import ./paste_box
 import ./stage
 
 // A row that's scrolled up into sight goes this many pixels farther, to clear the list's padding.
@@ -65,9 +65,10 @@ pub view Sidebar() {
         "{classroom.lost.with_noun("saved thing", "saved things")} can't be read."
       </p>
     }
-    <button class="add" on.click={entry_form.open_new()}>
-      <Icon name={icons.plus}/>"Add a thing"
-    </button>
+    <div class="adding">
+      <button on.click={entry_form.open_new()}><Icon name={icons.plus}/>"Add a thing"</button>
+      <button on.click={paste_box.open()}><Icon name={icons.clipboard_list}/>"Paste a list"</button>
+    </div>
     <tabs.Tabs
       id="listing"
       aria-label="Lists"
@@ -114,8 +115,7 @@ fn reveal_row(id: Id) {
 
 view Row(thing: Thing) {
   live name = thing.entry.name
-  live size = units.text(thing.length)
-  live typed = measure_text(thing.entry.measure)
+  live size = if thing.is_addition() { units.text_with_typed(thing.entry.measure) } else { units.text(thing.length) }
 
   <li
     data-rung={classroom.ladder.rung_of(thing.id)}
@@ -135,10 +135,7 @@ view Row(thing: Thing) {
       <Thumbnail shape={thing.entry.shape} paint={thing.entry.color}/>
       <span>
         <b>{@name}</b>
-        <small>
-          {@size}
-          if thing.is_addition() and @typed != @size { " ({@typed})" }
-        </small>
+        <small>{@size}</small>
       </span>
     </button>
     if thing.id is :addition(number) {
