@@ -136,3 +136,46 @@ test "adding ends a tour, and it can all be done by keyboard" {
   tab.press("enter")
   expect listed(tab).size == 3
 }
+
+fn paste_500_on_a_phone() -> BrowserTab {
+  tab = open_still()
+  tab.resize(360, 740)
+  paste(tab, List.filled_by(500, i => "Pupil {i + 1}, {i + 121}").join("\n"))
+  tab
+}
+
+test "500 lines fit a phone, with their button in sight, and each gets a stop" {
+  set_time_limit(120s)
+
+  tab = paste_500_on_a_phone()
+  for part in ["html", "dialog", "dialog ol"] { expect not tab.overflows_horizontally(css(part)) }
+  for part in [tab.bounding_box(css("dialog")), tab.bounding_box("Add 500 things")] {
+    expect 0.0 <= part.x and part.x + part.width <= 360.0 and part.y + part.height <= 740.0
+  }
+
+  expect previewed(tab).first() == "Pupil 1" and previewed(tab).size < 100
+  tab.scroll_by(css("dialog ol"), 0.0, 50_000.0)
+  expect previewed(tab).last() == "Pupil 500"
+
+  tab.click("Add 500 things")
+  expect caption_title(tab) == "Pupil 1" and not tab.overflows_horizontally(css("html"))
+  tab.click("Take the tour")
+  expect tab.is_visible("Stop 1 of 503")
+}
+
+test "Undo takes all 500 away again" {
+  set_time_limit(120s)
+
+  tab = paste_500_on_a_phone()
+  tab.click("Add 500 things")
+  tab.click("Undo")
+  tab.reload()
+  expect listed(tab) == ["A grain of sand", "A poodle", "Our school"]
+}
+
+test "a long line doesn't run off the side of the preview" {
+  tab = open_still()
+  tab.resize(360, 740)
+  paste(tab, "{"W".repeat(300)}\n{"W".repeat(40)}, 123,456,789.012345 light-years")
+  for part in ["dialog", "dialog ol"] { expect not tab.overflows_horizontally(css(part)) }
+}

@@ -85,7 +85,7 @@ pub fn compare_with(tab: BrowserTab, search: Str) {
 
 pub fn paste(tab: BrowserTab, text: Str) {
   tab.click("Paste a list")
-  tab.type("One thing on each line", text)
+  tab.paste("One thing on each line", text)
 }
 
 pub const seven_lines = "Name\tHeight\nAva\t129\nBen: 1.4 m\n\nCara, 4'7\"\nDev, 1,29 m\nEli,129"

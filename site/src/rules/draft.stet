@@ -19,7 +19,7 @@ pub data Draft {
 pub table Problem     | message: Str {
   no_name             | "Give it a name."
   long_name           | "Keep the name to 40 characters."
-  no_size | "Put a comma, a colon or a tab between the name and the size, as in Ava, 129."
+  no_size             | "Put a comma, a colon or a tab between the name and the size, as in Ava, 129."
   not_a_number        | "Give the size as a plain number such as 1.29 or 1,200, or like 3 1/2 in, 4 ft 7 in, 2.5 million km or 3 x 10^8 m."
   not_positive        | "The size has to be more than zero."
   too_many_digits     | "Round the size to 15 digits or fewer."
@@ -60,13 +60,21 @@ pub const offers: List<Offer> = [
   Offer { shape: :galaxy, color: :pink, words: "galaxy andromeda" },
 ]
 
+const shapes_by_word = index_words()
+
+fn index_words() -> Map<Text, Shape> {
+  var shapes = Map<Text, Shape>()
+  for offer in offers {
+    for word in offer.words.split(' ') { shapes[word] = offer.shape }
+  }
+
+  shapes
+}
+
 // The last word that's known decides, so a "school bus" is a bus.
 pub fn Draft.shape(self) -> Shape {
   words = @name.lower_ascii().replace(".", " ").replace(",", " ")
-  suggested = words.split(' ').list().filter_map(word => {
-    offers.first_where(offer => offer.words.split(' ').any(known => known == word))?.shape
-  })
-
+  suggested = words.split(' ').list().filter_map(word => shapes_by_word.get(word))
   @picked_shape else suggested.last() else :ball
 }
 

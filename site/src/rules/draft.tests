@@ -7,6 +7,12 @@ test "the name suggests a shape and its color, until they're picked" {
   expect Draft { name: "The old oak", picked_color: :red }.color() == :red
 }
 
+test "each of an offer's words suggests that offer, and no other" {
+  for offer in offers {
+    for word in offer.words.split(' ') { expect Draft { name: word }.shape() == offer.shape }
+  }
+}
+
 test "both ends of the ladder can be reached, and neither can be passed" {
   draft = Draft { name: "It", unit: :meter }
   expect Draft { ..draft, number: "1e-15" }.entry().measure.length() == bottom()

@@ -92,10 +92,15 @@ fn fraction_parts(whole: Str, above: Str, below: Str) -> big.Integer {
 fn amount_of(parts: big.Integer) -> Amount {
   if parts.sign() <= 0 { fail Misreading.not_positive }
   var rest = copy parts, exponent = -max_exponent
-  loop {
-    tenth = rest.div_rem_floor(big.Integer.from_int(10)) else panic("ten isn't zero")
-    if not tenth.remainder.is_zero() { break }
-    (rest, exponent) = (tenth.quotient, exponent + 1)
+
+  // There are some sixty zeros to drop, and a long list is read again at each key.
+  for zeros in [18, 5, 1] {
+    divisor = big.Integer.from_int(Int(10).pow(zeros))
+    loop {
+      division = rest.div_rem_floor(divisor) else panic("a power of ten isn't zero")
+      if not division.remainder.is_zero() { break }
+      (rest, exponent) = (division.quotient, exponent + zeros)
+    }
   }
 
   figures = rest.to_int() else fail Misreading.too_many_digits
