@@ -24,8 +24,11 @@ test "the tour stops at each addition, and says how many span the next" {
   ]
 
   tab.press("right")
-  expect card(tab)
-    == ["Stop 3 of 3", "Our school", "It takes about 1.23 of these to span the Saturn V rocket."]
+  expect card(tab) == [
+    "Stop 3 of 3",
+    "Our school",
+    "It takes about 1.23 of these to span the Saturn V rocket. The Saturn V rocket is 21 m bigger.",
+  ]
   tab.click("Finish")
   expect tab.is_visible("Take the tour")
 }

@@ -69,6 +69,14 @@ pub fn Length.tenfold(self) -> Length {
   Length { ticks: @ticks.mul_int(10) }
 }
 
+pub fn Length.minus(self, smaller: Length) -> Length {
+  require not @is_at_most(smaller)
+
+  claim result.value() == @value() - smaller.value()
+
+  Length { ticks: @ticks.sub(smaller.ticks) }
+}
+
 // This length, `whole / part` times over. It drops any fraction of a tick, which can't change how
 // it's rounded in any unit.
 pub fn Length.enlarged(self, whole: Length, part: Length) -> Length {

@@ -2,6 +2,7 @@
 import icons { Icon }
 import text_search
 import widgets/combobox
+import ../rules/difference { difference_text }
 import ../rules/ratio { Ratio }
 import ../rules/thing { Thing }
 import ../rules/wording { count_text, mid_sentence }
@@ -66,6 +67,7 @@ pub view SpanCount(part: Thing, whole: Thing) {
     } else {
       "It takes " <strong>{count_text(Ratio(whole.length, part.length))}</strong>
       " of these to span {mid_sentence(whole.entry.name)}."
+      if difference_text(part, whole, units.system) is some(sentence) { " {sentence}" }
     }
   </p>
 }

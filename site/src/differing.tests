@@ -1,0 +1,49 @@
+import test_tabs { BrowserTab, css }
+import ./reading { compare_with, open_still, paste, paste_class }
+
+with test_tabs
+
+fn counts(tab: BrowserTab) -> List<Text> { tab.texts(css(".span-count")) }
+
+fn tour_to_ava() -> BrowserTab {
+  tab = open_still()
+  paste_class(tab)
+  tab.click("Take the tour")
+  for _ in 0..2 { tab.click("Next stop") }
+  tab
+}
+
+test "the tour says how much taller the next thing is, if it's near in size" {
+  tab = tour_to_ava()
+  expect counts(tab) == ["It's just the same size as Eli."]
+  tab.click("Next stop")
+  expect counts(tab) == ["It takes about 1.08 of these to span Cara. Cara is 10.7 cm taller."]
+  tab.click("Next stop")
+  expect counts(tab) == ["It takes about 1 of these to span Ben. Ben is 3 mm taller."]
+  tab.type("Show sizes in", "Feet and miles")
+  expect counts(tab) == ["It takes about 1 of these to span Ben. Ben is 0.118 in taller."]
+  tab.type("Show sizes in", "Metric")
+  tab.click("Next stop")
+  expect counts(tab) == [
+    "It takes about 1.21 of these to span a grown-up. A grown-up is 30 cm taller.",
+    "It takes about 64.3 of these to span our school.",
+  ]
+}
+
+test "so do the ordinary card and a comparison" {
+  tab = open_still()
+  paste_class(tab)
+  tab.click("Go to Eli")
+  expect counts(tab) == ["It takes about 1.08 of these to span Cara. Cara is 10.7 cm taller."]
+  tab.click("Go to Ava")
+  compare_with(tab, "Ben")
+  expect counts(tab) == ["It takes about 1.09 of these to span Ben. Ben is 11 cm taller."]
+}
+
+test "at 1.5 times the size there's no difference, and a second copy" {
+  tab = open_still()
+  paste(tab, "Stool, 1 m\nDesk, 150")
+  tab.click("Add 2 things")
+  compare_with(tab, "Desk")
+  expect counts(tab) == ["It takes 1.5 of these to span Desk."] and tab.count(css(".copy")) == 2
+}
