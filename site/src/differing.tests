@@ -1,5 +1,5 @@
-import test_tabs { BrowserTab, css }
-import ./reading { compare_with, open_still, paste, paste_class }
+import test_tabs { BrowserTab, css, wait }
+import ./reading { compare_with, drawn, open_still, paste, paste_class }
 
 with test_tabs
 
@@ -46,4 +46,32 @@ test "at 1.5 times the size there's no difference, and a second copy" {
   tab.click("Add 2 things")
   compare_with(tab, "Desk")
   expect counts(tab) == ["It takes 1.5 of these to span Desk."] and tab.count(css(".copy")) == 2
+  expect tab.count(css(".difference")) == 0
+}
+
+fn marked(tab: BrowserTab, attribute: Str) -> F64 {
+  tab.attribute(css(".difference rect"), attribute)?.to_float() else panic("it's a number")
+}
+
+test "the scene marks the difference at true scale, in place of a second copy" {
+  tab = tour_to_ava()
+  wait(3s)
+  expect tab.count(css(".copy")) == 1 and tab.count(css(".difference")) == 0
+  tab.click("Next stop")
+  wait(3s)
+  (eli, cara) = (drawn(tab, "Eli"), drawn(tab, "Cara"))
+  expect tab.count(css(".copy")) == 1 and tab.texts(css(".difference text")) == ["10.7 cm"]
+  expect (marked(tab, "height") / eli.size).is_near(10.7 / 129.0, 1e-9)
+  expect marked(tab, "y").is_near(cara.top, 1e-6) and marked(tab, "x").is_near(eli.left, 1e-6)
+}
+
+test "along a thing that isn't tall, the mark is at its far end" {
+  tab = open_still()
+  paste(tab, "Mini car, 4 m\nLong bus, 5 m")
+  tab.click("Add 2 things")
+  compare_with(tab, "Long bus")
+  bus = drawn(tab, "Long bus")
+  expect tab.count(css(".copy")) == 1 and tab.texts(css(".difference text")) == ["1 m"]
+  expect (marked(tab, "width") / bus.size).is_near(0.2, 1e-9)
+  expect marked(tab, "x").is_near(bus.left + 0.8 * bus.size, 1e-6)
 }

@@ -51,6 +51,19 @@ pub fn Row.poses(self) -> List<Pose> {
   })
 }
 
+pub data Patch { x: F64, y: F64, width: F64, height: F64 }
+
+// What's left of the row after its first copy, or none if that's all off the screen.
+pub fn Row.remainder(self) -> Patch? {
+  (along, across) = (@length - @size, thickness(@shape, @size))
+  if along < 0.0 { return none }
+  if @is_upright {
+    return Patch { x: @left, y: @bottom - @length, width: across, height: along }
+  }
+
+  Patch { x: @left + @size, y: @bottom - across, width: along, height: across }
+}
+
 const screen = Viewport.of(1000.0, 576.0) else panic("it holds the scene")
 
 fn square(left: F64, size: F64) -> Bounds {
@@ -67,4 +80,13 @@ test "a row doesn't hide what it measures" {
 
 test "a row along something vast has only the copies that are on the screen" {
   expect Row(square(330.0, 50.0), :box, square(400.0, 1e40), false, screen).poses().size == 12
+}
+
+test "the remainder runs from the first copy to the end of the larger thing" {
+  (part, whole) = (square(200.0, 150.0), square(400.0, 200.0))
+  expect Row(part, :box, whole, true, screen).remainder()
+    == Patch { x: 200.0, y: 300.0, width: 150.0, height: 50.0 }
+  expect Row(part, :box, whole, false, screen).remainder()
+    == Patch { x: 550.0, y: 150.0, width: 50.0, height: 150.0 }
+  expect Row(part, :box, square(900.0, 200.0), false, screen).remainder() is none
 }

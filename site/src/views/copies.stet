@@ -1,7 +1,9 @@
 // Shows how many of one thing span the next, by laying them along it.
 import ../art/figures { Figure }
-import ../rules/spanning { Row, least_copied }
+import ../rules/difference { difference }
+import ../rules/spanning { Patch, Row, least_copied }
 import ../state/scene
+import ../state/units
 
 // Whether this thing has given up its place to a stack of its copies.
 pub fn is_stacked(index: Int) -> Bool {
@@ -16,6 +18,7 @@ pub view Copies(index: Int, shown: F64) {
   live is_upright = scene.things[index + 1].entry.shape.is_tall()
   live row =
     Row(scene.bounds[index], @part.shape, scene.bounds[index + 1], @is_upright, scene.viewport)
+  live extra = difference(scene.things[index].length, scene.things[index + 1].length)
   live laid = shown * @row.length
   live width = if @is_upright { @row.size } else { @laid }
   live height = if @is_upright { @laid } else { @row.size }
@@ -25,6 +28,7 @@ pub view Copies(index: Int, shown: F64) {
   </clipPath>
   <g clip-path="url(#laid)">
     for i, pose in @row.poses() key i {
+      if i > 0 and @extra is not none { continue }
       <Figure
         class="copy"
         shape={@part.shape}
@@ -33,6 +37,11 @@ pub view Copies(index: Int, shown: F64) {
       />
     }
   </g>
+  if @extra is some(length) and @row.remainder() is some(patch) {
+    <g class="difference" opacity={shown}>
+      <Difference patch={patch} is_upright={@is_upright} reach={scene.bounds[index + 1].middle()} size={units.text(length)}/>
+    </g>
+  }
   <g fill="none" stroke="#ffc94d" stroke-width="2">
     if @is_upright {
       <path d="M{@row.left} {scene.viewport.ground()}h-5v{-@laid}h5"/>
@@ -40,4 +49,19 @@ pub view Copies(index: Int, shown: F64) {
       <path d="M{@row.left} {scene.viewport.ground()}v5h{@laid}v-5"/>
     }
   </g>
+}
+
+// The patch is at true scale, so it has no outline, and may be too thin to see. The dashes show
+// where it ends, and beside a tall thing they go on to its top, at `reach`.
+view Difference(patch: Patch, is_upright: Bool, reach: F64, size: Str) {
+  live right = patch.x + patch.width
+
+  <rect x={patch.x} y={patch.y} width={patch.width} height={patch.height}/>
+  if is_upright {
+    <path d="M{patch.x} {patch.y}H{reach}"/>
+    <text x={patch.x + patch.width / 2.0} y={patch.y - 6.0} text-anchor="middle">{size}</text>
+  } else {
+    <path d="M{@right} {patch.y}V{scene.viewport.ground()}"/>
+    <text x={@right} y={patch.y - 6.0} text-anchor="end">{size}</text>
+  }
 }
