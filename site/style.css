@@ -58,6 +58,7 @@
 .caption h2 { font-size: 1.5rem; line-height: 1.15 }
 .caption .muted, .caption .measure { color: #c4cbe2 }
 .caption .eyebrow { color: var(--gold); font-size: 0.75rem; font-weight: 600; letter-spacing: 0.06em }
+.caption .sentence { display: inline-block }
 .caption strong { color: var(--gold); font-size: 1.15em }
 
 .thumbnail { flex: none; width: 42px; height: 42px; padding: 5px; border-radius: 9px; background: #35457c }

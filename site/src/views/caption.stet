@@ -67,7 +67,9 @@ pub view SpanCount(part: Thing, whole: Thing) {
     } else {
       "It takes " <strong>{count_text(Ratio(whole.length, part.length))}</strong>
       " of these to span {mid_sentence(whole.entry.name)}."
-      if difference_text(part, whole, units.system) is some(sentence) { " {sentence}" }
+      if difference_text(part, whole, units.system) is some(sentence) {
+        " " <span class="sentence">{sentence}</span>
+      }
     }
   </p>
 }

@@ -21,3 +21,8 @@ small { display: block; color: #b4bdd8; overflow-wrap: anywhere }
 .sign { flex: none; width: 36px; color: #b4bdd8; text-align: center }
 .refused { color: #ff9d94 }
 p { font-size: 0.9rem }
+
+@media (max-width: 400px) {
+  form { margin-inline: -12px }
+  .menus { grid-template-columns: 7.2rem 1fr; gap: 6px }
+}
