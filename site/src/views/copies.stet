@@ -39,7 +39,12 @@ pub view Copies(index: Int, shown: F64) {
   </g>
   if @extra is some(length) and @row.remainder() is some(patch) {
     <g class="difference" opacity={shown}>
-      <Difference patch={patch} is_upright={@is_upright} reach={scene.bounds[index + 1].middle()} size={units.text(length)}/>
+      <Difference
+        patch={patch}
+        is_upright={@is_upright}
+        reach={scene.bounds[index + 1].middle()}
+        size={units.text(length)}
+      />
     </g>
   }
   <g fill="none" stroke="#ffc94d" stroke-width="2">

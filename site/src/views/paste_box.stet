@@ -91,7 +91,9 @@ view Menus() {
       "Shape"
       <select value={edit @pasted.shape}>
         <option value="">"Guess from each name"</option>
-        for offer in offers { <option value={offer.shape.name}>{offer.shape.name}</option> }
+        for offer in offers {
+          <option value={offer.shape.name}>{offer.shape.name}</option>
+        }
       </select>
     </label>
   </div>

@@ -115,7 +115,11 @@ fn reveal_row(id: Id) {
 
 view Row(thing: Thing) {
   live name = thing.entry.name
-  live size = if thing.is_addition() { units.text_with_typed(thing.entry.measure) } else { units.text(thing.length) }
+  live size = if thing.is_addition() {
+    units.text_with_typed(thing.entry.measure)
+  } else {
+    units.text(thing.length)
+  }
 
   <li
     data-rung={classroom.ladder.rung_of(thing.id)}
