@@ -36,6 +36,9 @@ spec fn fits(number: Number) -> Bool {
 pub fn Amount.parse(text: Str) -> Amount {
   claim succeeds == (number_in(text) is some(number) and fits(number))
   claim if succeeds { number_in(text) == result.number() }
+  claim if fails :not_positive and not text.has('-') {
+    number_in(text) is some(number) and number.digits == 0
+  }
 
   cleaned = text.trim().lower_ascii()
   (decimal, power) = (cleaned.strip_prefix("-") else cleaned).cut('e')
@@ -72,6 +75,7 @@ fn from_figures(figures: [u8], shift: i128) -> Amount {
 
   claim succeeds == fits(exact)
   claim if succeeds { result.number() == exact }
+  claim if fails :not_positive { exact.digits == 0 }
 
   proof leading_zeros(figures, figures.find_where(c => c != '0') else figures.size)
   first = figures.find_where(c => c != '0') else fail Misreading.not_positive

@@ -1,6 +1,7 @@
 // A number in any of the ways that people write one, such as "3 1/2" or "2.5 million".
 import big
 import ./amount { Amount, Digits, Exponent, Misreading, max_exponent }
+import ./numeral { number_in }
 
 // Each text here is for `Amount.parse` to read, so "2.5 million" is the decimal "2.5e6".
 pub type Quantity = decimal(Text) | fraction(whole: Text, above: Text, below: Text)
@@ -42,12 +43,43 @@ pub fn Quantity.of(text: Str) -> Quantity {
 // say. This many make 1.
 const one = big.Integer.from_int(10).pow(max_exponent)
 
+pub spec fn parts_of(amount: Amount) -> Int { big.power(10, amount.exponent + 60) * amount.digits }
+
+spec fn parts_in(text: Str) -> Int? {
+  number = try number_in(text)
+  if number.digits == 0 { return 0 }
+  if number.exponent < -60 { return none }
+  big.power(10, number.exponent + 60) * number.digits
+}
+
+// The parts that a quantity stands for, or none if that isn't a whole number of them.
+pub spec fn Quantity.worth(self) -> Int? {
+  match self {
+    :decimal(text) => parts_in(text)
+    :fraction(whole, above, below) => {
+      (top, bottom) = ((try parts_in(above)) * big.power(10, 60), try parts_in(below))
+      if bottom <= 0 or top % bottom != 0 { return none }
+      (try parts_in(whole)) + top / bottom
+    }
+  }
+}
+
 pub fn Quantity.amount(self) -> Amount {
+  claim if succeeds { @worth() == parts_of(result) }
+
   if self is :decimal(text) { Amount.parse(text) } else { amount_of(@parts()) }
 }
 
 // Adds up whole feet and under twelve inches.
 pub fn in_inches(feet: Quantity, inches: Quantity) -> Amount {
+  claim if succeeds {
+    feet.worth() is some(large)
+      and inches.worth() is some(small)
+      and parts_of(result) == 12 * large + small
+      and large % big.power(10, 60) == 0
+      and small < 12 * big.power(10, 60)
+  }
+
   (large, small) = (feet.parts(), inches.parts())
   whole_feet = large.div_rem_floor(one) else panic("one isn't zero")
   if not whole_feet.remainder.is_zero() or small.compare(one.mul_int(12)) >= 0 {
@@ -58,6 +90,8 @@ pub fn in_inches(feet: Quantity, inches: Quantity) -> Amount {
 }
 
 fn Quantity.parts(self) -> big.Integer {
+  claim if succeeds { @worth() == result.value() and result.value() >= 0 }
+
   match self {
     :decimal(text) => decimal_parts(text)
     :fraction(whole, above, below) => fraction_parts(whole, above, below)
@@ -66,6 +100,8 @@ fn Quantity.parts(self) -> big.Integer {
 
 // Unlike an Amount, this may be zero, as the inches in "5 ft 0 in" are.
 fn decimal_parts(text: Str) -> big.Integer {
+  claim if succeeds { parts_in(text) == result.value() and result.value() >= 0 }
+
   amount = Amount.parse(text) catch misreading {
     if misreading != :not_positive or text.has('-') { fail misreading }
     return big.Integer.from_int(0)
@@ -90,15 +126,22 @@ fn fraction_parts(whole: Str, above: Str, below: Str) -> big.Integer {
 
 // The Amount that has just this many parts.
 fn amount_of(parts: big.Integer) -> Amount {
+  claim if succeeds { parts_of(result) == parts.value() }
+
   if parts.sign() <= 0 { fail Misreading.not_positive }
   var rest = copy parts, exponent = -max_exponent
 
   // There are some sixty zeros to drop, and a long list is read again at each key.
   for zeros in [18, 5, 1] {
-    divisor = big.Integer.from_int(Int(10).pow(zeros))
+    invariant exponent >= -60 and big.power(10, exponent + 60) * rest.value() == parts.value()
+
+    divisor = big.Integer.from_int(10).pow(zeros)
     loop {
+      invariant exponent >= -60 and big.power(10, exponent + 60) * rest.value() == parts.value()
+
       division = rest.div_rem_floor(divisor) else panic("a power of ten isn't zero")
       if not division.remainder.is_zero() { break }
+      proof powers_multiply(exponent + 60, zeros)
       (rest, exponent) = (division.quotient, exponent + zeros)
     }
   }
@@ -108,4 +151,12 @@ fn amount_of(parts: big.Integer) -> Amount {
     digits: Digits.of(figures) else fail Misreading.too_many_digits,
     exponent: Exponent.of(exponent) else fail Misreading.too_large,
   }
+}
+
+proof fn powers_multiply(first: Int, second: Int) {
+  require first >= 0, second >= 0
+
+  claim big.power(10, first + second) == big.power(10, first) * big.power(10, second)
+
+  if second > 0 { powers_multiply(first, second - 1) }
 }

@@ -74,8 +74,27 @@ pub data Original { number: Int, entry: Entry }
 
 // Adds each of these, with the first as the oldest.
 pub fn Roster.add_all(edit self, entries: [Entry]) -> List<Original> {
+  // Each is saved just once, under a number that has never been used, and no other is touched.
+  claim result.map(added => added.entry) == entries
+  claim @entries.values() == (old @entries).values() + entries
+  claim every added in result {
+    added.number >= old @next_number and @entries.get(added.number) == added.entry
+  }
+
+  claim every i in 1..result.size { result[i - 1].number < result[i].number }
+  claim every number, saved in old @entries { @entries.get(number) == saved }
+
   var added = List<Original>()
-  for entry in entries { added.push(Original { number: @add(entry), entry }) }
+  for at, entry in entries {
+    invariant @entries.values() == (old @entries).values() + entries[..at]
+    invariant every done in added {
+      old @next_number <= done.number < @next_number and @entries.get(done.number) == done.entry
+    }
+
+    invariant every i in 1..added.size { added[i - 1].number < added[i].number }
+
+    added.push(Original { number: @add(entry), entry })
+  }
 
   added
 }

@@ -2,7 +2,7 @@
 import unicode
 import ./amount { Amount, Misreading }
 import ./length { Measure, Unit }
-import ./quantity { Quantity, in_inches, multiplier_size }
+import ./quantity { Quantity, in_inches, multiplier_size, parts_of }
 
 // These are in lower case, with "meter" for "metre".
 table names_of(unit: Unit) -> Str {
@@ -29,9 +29,10 @@ const respellings: List<(Text, Text)> = [
 ]
 
 // A size that has been cut into its pieces. `feet` are those that come before some inches.
-pub data Written { feet: Quantity?, quantity: Quantity, unit: Unit? }
+data Written { feet: Quantity?, quantity: Quantity, unit: Unit? }
+  where feet is none or unit == :inch
 
-pub fn Written.of(written: Str) -> Written {
+fn Written.of(written: Str) -> Written {
   var text = unicode.words(written).join(" ").lower_ascii()
   for (odd, usual) in respellings { text = text.replace(odd, usual) }
 
@@ -57,12 +58,26 @@ fn unit_named(name: Str) -> Unit? {
 }
 
 // `usual_unit` serves if none was written.
-pub fn Written.measure(self, usual_unit: Unit) -> Measure {
+fn Written.measure(self, usual_unit: Unit) -> Measure {
+  claim if succeeds { @is_exactly(result, usual_unit) }
+
   amount = if @feet is some(feet) { in_inches(feet, @quantity) } else { @quantity.amount() }
   Measure { amount, unit: @unit else usual_unit }
 }
 
+spec fn Written.is_exactly(self, saved: Measure, usual_unit: Unit) -> Bool {
+  worth = @quantity.worth() else return false
+  if saved.unit != (@unit else usual_unit) { return false }
+  feet = @feet else return parts_of(saved.amount) == worth
+  saved.unit == :inch and feet.worth() is some(more) and parts_of(saved.amount) == 12 * more + worth
+}
+
 pub fn read_size(text: Str, usual_unit: Unit) -> Measure {
+  // Nothing is ever rounded, however the size was written.
+  claim if succeeds and not Amount.parse(text) succeeds {
+    Written.of(text) returns pieces and pieces.is_exactly(result, usual_unit)
+  }
+
   claim if Amount.parse(text) returns typed {
     succeeds and result == Measure { amount: typed, unit: usual_unit }
   }
