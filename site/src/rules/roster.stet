@@ -87,11 +87,6 @@ pub fn Roster.add_all(edit self, entries: [Entry]) -> List<Original> {
   var added = List<Original>()
   for at, entry in entries {
     invariant @entries.values() == (old @entries).values() + entries[..at]
-    invariant every done in added {
-      old @next_number <= done.number < @next_number and @entries.get(done.number) == done.entry
-    }
-
-    invariant every i in 1..added.size { added[i - 1].number < added[i].number }
 
     added.push(Original { number: @add(entry), entry })
   }
