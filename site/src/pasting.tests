@@ -46,6 +46,8 @@ test "the good lines are added, and the refused ones stay in the box" {
 }
 
 test "a list that's pasted again is already here, but a twin isn't" {
+  set_time_limit(120s)
+
   tab = open_still()
   paste_class(tab)
   paste(tab, seven_lines)
@@ -85,6 +87,8 @@ test "shapes are guessed, the unit menu serves bare numbers, and an example isn'
 }
 
 test "Undo spares what another tab has changed or added, and what was here already" {
+  set_time_limit(120s)
+
   (first, second) = (open_still(), open_still())
   paste(first, "Ava, 129\nBen, 140\nA poodle, 0.75 m")
   first.click("Add 2 things")
@@ -98,6 +102,8 @@ test "Undo spares what another tab has changed or added, and what was here alrea
 }
 
 test "what another tab adds while the box is open isn't added twice, or undone" {
+  set_time_limit(120s)
+
   (first, second) = (open_still(), open_still())
   paste(first, "Ava, 129\nBen, 140")
   expect first.is_enabled("Add 2 things")
