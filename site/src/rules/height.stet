@@ -18,6 +18,13 @@ pub fn Height.of(length: Length) -> Height? {
   Height { feet: total / 12, inches: total % 12, is_exact }
 }
 
+pub fn Height.in_inches(self) -> Int { 12 * @feet + @inches }
+
+// The length that it says, after rounding.
+pub fn Height.length(self) -> Length {
+  Measure { amount: Amount { digits: @in_inches(), exponent: 0 }, unit: :inch }.length()
+}
+
 // Such as "4 ft 7 in" or "5 ft".
 pub fn Height.text(self) -> Text {
   if @inches == 0 { "{@feet} ft" } else { "{@feet} ft {@inches} in" }

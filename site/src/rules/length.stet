@@ -63,6 +63,8 @@ pub fn Length.is_at_most(self, other: Length) -> Bool {
   @ticks.compare(other.ticks) <= 0
 }
 
+pub fn Length.is_less_than(self, other: Length) -> Bool { not other.is_at_most(self) }
+
 pub fn Length.tenfold(self) -> Length {
   claim result.value() == 10 * @value()
 

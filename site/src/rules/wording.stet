@@ -35,7 +35,7 @@ const large_numbers: List<Text> = ["million", "billion", "trillion", "quadrillio
 const raised_digits: List<Text> = ["⁰", "¹", "²", "³", "⁴", "⁵", "⁶", "⁷", "⁸", "⁹"]
 
 // A length to three figures, in the unit that suits it.
-fn rounded(length: Length, system: System) -> Measure {
+pub fn rounded(length: Length, system: System) -> Measure {
   match system {
     :metric => in_best_band(length, metric_bands)
     :imperial => in_best_band(length, imperial_bands)
