@@ -25,7 +25,7 @@ live stand_in = if @is_taken_in { none } else { @rescued?.roster }
 live current = @stand_in else @saved.value
 
 live saved_sparseness = storage.slot("sparse", false)
-live built_in = bare_ladder()
+pub live built_in = bare_ladder()
 
 // Whether the examples are kept only where a stretch would be empty without them.
 pub live is_sparse = @saved_sparseness.value

@@ -37,7 +37,7 @@ fn word(thing: Thing) -> Wording {
     name.push_char(letter)
   }
 
-  Wording { name, size: units.text(thing.length) }
+  Wording { name, size: units.size_of(thing) }
 }
 
 // In a comparison, an excuse may take the place of the size.

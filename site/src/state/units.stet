@@ -1,8 +1,11 @@
 // The units that sizes are shown in. Nothing that orders or places a thing reads this.
 import json { Json }
 import storage
-import ../rules/length { Length, Measure }
-import ../rules/wording { System, measure_text, size_text }
+import ../rules/length { Length }
+import ../rules/notation { Notation }
+import ../rules/thing { Thing }
+import ../rules/wording { System, size_text }
+import ./classroom
 
 data Choice { system: System = :metric }
 Choice is Json
@@ -11,12 +14,14 @@ live saved = storage.slot("units", Choice {})
 
 pub live system = @saved.value.system
 
+// An example counts even while it's left out, so that a paste can't change what its preview said.
+pub live notation = Notation(@system)
+  .including(classroom.built_in.rungs.map(example => example.entry))
+  .including(classroom.entries)
+
 pub fn choose(chosen: System) { @saved.set(Choice { system: chosen }) }
 
+// For a length that isn't a thing's own size.
 pub fn text(length: Length) -> Text { size_text(length, @system) }
 
-// Such as "1.4 m (55 in)", or just "75 cm" if that's how it was typed.
-pub fn text_with_typed(measure: Measure) -> Text {
-  (size, typed) = (text(measure.length()), measure_text(measure))
-  if typed == size { size } else { "{size} ({typed})" }
-}
+pub fn size_of(thing: Thing) -> Text { @notation.text(thing.length, thing.entry.shape) }

@@ -55,7 +55,7 @@ pub view Heading(thing: Thing) {
   <hgroup>
     <h2>{thing.entry.name}</h2>
     <p class="measure">
-      "{units.text(thing.length)} {if thing.entry.shape.is_tall() { "tall" } else { "across" }}"
+      "{units.size_of(thing)} {if thing.entry.shape.is_tall() { "tall" } else { "across" }}"
     </p>
   </hgroup>
 }

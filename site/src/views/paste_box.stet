@@ -4,6 +4,7 @@ import widgets/dialog
 import ../art/figures { Thumbnail }
 import ../rules/draft { offers }
 import ../rules/length { Unit }
+import ../rules/notation { Notation }
 import ../rules/paste { Line, Paste }
 import ../state/classroom
 import ../state/scene
@@ -41,6 +42,11 @@ view Form() {
   live adding = @lines.count(line => line.fate is :new(_))
   live refused = @lines.count(line => line.fate is :refused(_))
 
+  // Sizes read here as they will once they've been added.
+  live notation = units.notation.including(
+    @lines.filter_map(line => if line.fate is :new(entry) { entry } else { none })
+  )
+
   <form on.submit={submit()}>
     <header>
       <h2>"Paste a list"</h2>
@@ -68,7 +74,7 @@ view Form() {
       }
     </p>
     <ol aria-label="Preview" tabindex="0">
-      for line in @lines key line.number row_height 46 { <Row line={line}/> }
+      for line in @lines key line.number row_height 46 { <Row line={line} notation={@notation}/> }
     </ol>
     <footer>
       <button type="button" class="ghost" on.click={clear_and_close()}>"Cancel"</button>
@@ -99,12 +105,12 @@ view Menus() {
   </div>
 }
 
-view Row(line: Line) {
+view Row(line: Line, notation: Notation) {
   <li>
     match line.fate {
       :new(entry) => {
         <Thumbnail shape={entry.shape} paint={entry.color}/>
-        <span><b>{entry.name}</b><small>{units.text_with_typed(entry.measure)}</small></span>
+        <span><b>{entry.name}</b><small>{notation.text_with_typed(entry)}</small></span>
       }
       :already_here(entry) => {
         <span class="sign"><Icon name={icons.check}/></span>

@@ -116,9 +116,9 @@ fn reveal_row(id: Id) {
 view Row(thing: Thing) {
   live name = thing.entry.name
   live size = if thing.is_addition() {
-    units.text_with_typed(thing.entry.measure)
+    units.notation.text_with_typed(thing.entry)
   } else {
-    units.text(thing.length)
+    units.size_of(thing)
   }
 
   <li
