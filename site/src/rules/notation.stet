@@ -30,6 +30,9 @@ pub fn Notation.including(take self, entries: [Entry]) -> Notation {
 
 // Returns none if the thing isn't given in feet and inches.
 fn Notation.height(self, length: Length, shape: Shape) -> Height? {
+  claim if @system == :imperial and shape == :person { result == Height.of(length) }
+  claim result is none or (@system == :imperial and result == Height.of(length))
+
   if @system != :imperial { return none }
   height = try Height.of(length)
   if shape == :person or @is_misleading(length, height) { height } else { none }

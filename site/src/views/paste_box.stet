@@ -43,9 +43,11 @@ view Form() {
   live refused = @lines.count(line => line.fate is :refused(_))
 
   // Sizes read here as they will once they've been added.
-  live notation = units.notation.including(
-    @lines.filter_map(line => if line.fate is :new(entry) { entry } else { none })
-  )
+  live notation = units.notation.including(@lines.filter_map(line => if line.fate is :new(entry) {
+    entry
+  } else {
+    none
+  }))
 
   <form on.submit={submit()}>
     <header>
