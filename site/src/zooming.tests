@@ -32,7 +32,7 @@ test "other units change the labels, and move nothing" {
   expect tab.texts(css(".label .name")) == ["A grown-up", "A poodle", "A soccer ball", "An apple"]
   expect tab.texts(css(".label .size")) == ["1.7 m", "75 cm", "22 cm", "8 cm"]
   tab.type("Show sizes in", "Feet and miles")
-  expect tab.texts(css(".label .size")) == ["5.58 ft", "2.46 ft", "8.66 in", "3.15 in"]
+  expect tab.texts(css(".label .size")) == ["5 ft 7 in", "2.46 ft", "8.66 in", "3.15 in"]
   expect drawn(tab, "A poodle") == before
   tab.reload()
   expect tab.texts(css(".label.ours .size")) == ["2.46 ft"]
