@@ -39,15 +39,12 @@ pub view PasteBox() {
 
 view Form() {
   live lines = @pasted.lines(classroom.entries)
-  live adding = @lines.count(line => line.fate is :new(_))
+  live fresh = @lines.filter_map(line => if line.fate is :new(entry) { entry } else { none })
+  live adding = @fresh.size
   live refused = @lines.count(line => line.fate is :refused(_))
 
   // Sizes read here as they will once they've been added.
-  live notation = units.notation.including(@lines.filter_map(line => if line.fate is :new(entry) {
-    entry
-  } else {
-    none
-  }))
+  live notation = units.notation.including(@fresh)
 
   <form on.submit={submit()}>
     <header>
