@@ -56,3 +56,42 @@ These follow README.md, or need a save that was edited by hand, but could hurt s
 - Paste twins as `Sam, 129` and `Sam, 129 cms`, add the first, and correct the line that stays in the box. It's then "already here", so the second Sam is left out.
 - Undo after "Replace mine" brings back what was removed, but keeps the link's things too. A pupil whose height differs in the link is then there twice.
 - If a save's "next_number" is 9223372036854775807, the things are shown, but adding a list panics and saves nothing.
+
+## 2027-01-08, a second look, of bbd5dc9
+
+The code is the same as above, so those bugs stand. I drove the built page in Chromium, at sizes from 320 by 568 to 2500 by 1300, and looked where that review didn't.
+
+- Touch: pinches, fingers that meet or cross, three fingers, a drag between rows, and "Stand it beside…". Also the wheel and a second mouse button during a drag.
+- Some 400 comparisons of random shapes and sizes, at four screen sizes, and four tours of 30 random things. The drawn scales, the rows of copies, the marked differences and the order of the stops were all right.
+- About 1,700 random clicks, keys, drags and resizes with animations on, while a second tab added, changed and removed things. Nothing panicked, and the two tabs ended with the same list.
+- A storage that's blocked, which gets a notice. Coming back by Back after another tab's save. Links with odd names and bad escapes. A list of 2,000, which is added in about 3 seconds.
+- Killing the browser, which lost a paste from 1 second before, as README.md warns, and kept one from 8 seconds before.
+
+I saw no proved claim fail, and no wrong count or scale. These three bugs are small.
+
+### Bugs, worst first
+
+1. **A shape or color that's clicked is dropped, if it was the highlighted one.**
+   - Input: in "Add a thing", click the ball and orange, which are highlighted at the start. Then type the name `The school globe` and the size 30, and add it. Or type `Our cat`, click the cat, and change the name to `Whiskers`.
+   - Right: an orange ball, and a cat. SPEC.md has the teacher give each thing its shape, and a click on any other shape or color does outlast the name.
+   - Seen: the globe is saved as a red school, and Whiskers as a ball. Clicking the dog first, and then the ball, does keep the ball.
+
+2. **A space after a name makes "Stand it beside…" miss it, or take another thing.**
+   - Input: on a first visit, type `Moon` and a space there, as a phone's keyboard does when a suggested word is tapped. Or type `school` and a space, and press Enter.
+   - Right: the Moon, and Our school, as without the space. The form and a pasted list both ignore such a space.
+   - Seen: "Nothing on the ladder has that name." And the poodle is stood beside a school bus, since Our school isn't offered.
+
+3. **On a phone that's on its side, a difference's size is cut off.**
+   - Input: at 740 by 360, paste `Our globe, 20 cm`, and stand it beside a soccer ball.
+   - Right: "2 cm" can be read in the scene. README.md says that a mark has its size written above it.
+   - Seen: the top half of "2 cm" is cut off by the scene's edge, and the card, which also says it, is below the screen.
+
+### For the owner to decide
+
+None of these breaks a rule in README.md, but each could mislead a class.
+
+- "Add to mine" tells pupils apart by color, though a paste doesn't. Paste `Ava, 129` and `Ben, 140` as people in one browser, and in the other order in another, so that their colors differ. A link from the first then puts each of them on the second's ladder twice, with no warning. Should the same name and length be "already here" in a link too?
+- A spreadsheet's third column is read as part of the size. With ⇥ for a tab, `Ben⇥140⇥M` (for male) makes him 140 meters, and `Cy⇥131⇥3/4` (his class) makes him 131.75 cm. Only the preview shows it.
+- Names that look just alike can count as different, so a list from a second source can add a pupil twice. That happens with two spaces or a no-break space in `Ava Lee`, and with `José` when its accent is a separate character.
+- The pea is 1 cm, which the page never says. Add `A pea, 8 mm` and stand it beside the 90 m school, and the card says "If a pea were the size of a pea, our school would measure 113 m."
+- The wheel goes by things, and not by size. From the poodle to a grown-up takes 2 notches on a first visit, and 96 once a class of 28 stands between them.
