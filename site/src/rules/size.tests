@@ -57,6 +57,41 @@ test "feet and inches are added up, and saved as inches" {
   expect read_size("1 ft 11.9999999999999 in", :meter) == measure("23.9999999999999", :inch)
 }
 
+const joints: List<Text> = [
+  ".",
+  " ",
+  ",",
+  "-",
+  "+",
+  "/",
+  ":",
+  "&",
+  "and",
+  "e",
+  "x",
+  "'",
+  "\u{a0}",
+  "\u{200b}",
+]
+
+type Feet = Int where 1 <= it <= 8
+type Inches = Int where 0 <= it <= 11
+type Joint = List<u8> where it.size <= 3
+
+test "whatever joins feet to inches, a height is saved as those two numbers, or refused" (
+  feet: Feet,
+  inches: Inches,
+  picks: Joint,
+) {
+  joint = picks.map(pick => joints[Int(pick) % joints.size]).join("")
+  for foot in ["ft", " feet", " Foot", "'", "’"] {
+    for inch in ["in", " inches", "\"", ""] {
+      saved = read_size("{feet}{foot}{joint}{inches}{inch}", :inch) catch _ { continue }
+      expect saved == measure("{12 * feet + inches}", :inch)
+    }
+  }
+}
+
 test "inches that would have to be rounded are refused" {
   expect read_size("9 ft 0.0000000000001 in", :meter) fails :too_many_digits
   expect read_size("4 ft 7 1/3 in", :meter) fails :inexact_fraction
