@@ -45,6 +45,9 @@ fn Written.of(written: Str) -> Written {
   for foot in names_of(:foot).split(',') {
     (feet, some(inches)) = number.cut_text(foot) else continue
     if unit != :inch { fail Misreading.not_feet_and_inches }
+
+    // A point here could be the end of "ft.", so "4ft.7in" may mean 7 inches or 0.7.
+    if inches.trim().starts_with(".") { fail Misreading.not_a_number }
     return Written { feet: Quantity.of(feet), quantity: Quantity.of(inches), unit }
   }
 
