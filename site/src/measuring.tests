@@ -30,6 +30,15 @@ test "inches that begin with a point are refused, in a list and in the form" {
   expect_refused(["4ft.7in", "4 ft.7 in", "5ft.10in", "4'.7\"", "4 ft .5 in"], ways_to_write)
 }
 
+test "a number that can't be read isn't blamed on its unit, but a bad unit is" {
+  set_time_limit(120s)
+
+  (sizes, reason) =
+    each((["3½ in", "3 × 10⁸ m"], ways_to_write), (["3 cms", "3 m²"], "Use a unit such as"))
+
+  expect_refused(sizes, reason)
+}
+
 test "a point elsewhere is still a decimal point" {
   tab = open_still()
   paste(tab, "A, 4ft7in\nB, 4 ft 0.5 in\nC, 4 ft 7.5 in\nD, 4.7 ft\nE, .5 m")
