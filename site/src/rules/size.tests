@@ -117,6 +117,24 @@ test "each other refusal says why" {
   ) fails :not_positive
 }
 
+test "whatever fraction or raised figure a number has, only a bad unit is told to use a unit" {
+  for numeral in "¼½¾⅐⅑⅒⅓⅔⅕⅖⅗⅘⅙⅚⅛⅜⅝⅞⁰¹²³⁴⁵⁶⁷⁸⁹".chars {
+    for start in ["3", "3 ", "3.", "3 × 10", "3 × 10⁻", "3 × 10¹"] {
+      for unit in Unit.all.map(known => known.symbol) + [""] {
+        expect read_size("{start}{numeral} {unit}", :meter) fails :not_a_number
+      }
+
+      expect read_size("{start}{numeral} cms", :meter) fails :unknown_unit
+    }
+
+    for start in ["4 ft 7", "4 ft ", "4ft", "4'"] {
+      expect read_size("{start}{numeral}in", :meter) fails :not_a_number
+    }
+
+    expect read_size("3 cm{numeral}", :meter) fails :unknown_unit
+  }
+}
+
 type Figures = Int where 1 <= it <= 999_999
 type Power = Int where -20 <= it <= 20
 
