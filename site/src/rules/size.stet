@@ -36,8 +36,8 @@ fn Written.of(written: Str) -> Written {
   var text = unicode.words(written).join(" ").lower_ascii()
   for (odd, usual) in respellings { text = text.replace(odd, usual) }
 
-  // No unit has a digit in it, so the number ends at its last one, or at a word such as "million".
-  var end = 1 + (text.bytes.find_last_where(c => c.is_digit()) else fail Misreading.not_a_number)
+  // No unit has a numeral in it, so the number ends at its last one, or at a word like "million".
+  var end = numerals_end(text) else fail Misreading.not_a_number
   if text.get(end) == '.' { end += 1 }
   end += multiplier_size(text[end..])
   (number, unit) = (text[..end], unit_named(text[end..].trim()))
@@ -52,6 +52,19 @@ fn Written.of(written: Str) -> Written {
   }
 
   Written { feet: none, quantity: Quantity.of(number), unit }
+}
+
+// A ½ or a ⁸ can't be read, but that's the number's fault. The ² that ends "3 m²" is the unit's.
+fn numerals_end(text: Str) -> Size? {
+  (before, _) = unicode.split_suffix_where(text, is_raised_or_fraction)
+  searched = if before.bytes.last() is some('a'..='z') { before } else { text }
+  (number, _) =
+    unicode.split_suffix_where(searched, c => not c.is_digit() and not is_raised_or_fraction(c))
+  if number.is_empty() { none } else { number.size }
+}
+
+fn is_raised_or_fraction(c: Char) -> Bool {
+  c is '⁰' | '¹' | '²' | '³' | '⁴'..='⁹' | '¼'..='¾' | '⅐'..='⅞'
 }
 
 fn unit_named(name: Str) -> Unit? {
