@@ -70,7 +70,7 @@ fn set_out(tab: BrowserTab, trip: Trip) -> Text {
     :tour => tab.click("Take the tour")
     :resumed_tour => {
       tab.click("Take the tour")
-      tab.type("Power of ten, in meters", "25")
+      tab.type("Power of ten, in meters", "20")
       tab.click("Back to stop 1 of 203")
     }
     :next_on_the_way => {

@@ -1,4 +1,5 @@
 // The guided tour, as it's being taken.
+import ../rules/glide { Pace }
 import ../rules/thing { Id }
 import ../rules/tour { Stop, stop_at, stops }
 import ./classroom
@@ -40,15 +41,22 @@ pub fn end() {
 }
 
 fn go_to(index: Int) {
-  if @route.get(index) is some(thing) { present(thing.id) } else { end() }
+  if @route.get(index) is some(thing) { present(thing.id, pace_to(thing.id)) } else { end() }
+}
+
+// Only the ride between neighboring stops may take as long as it likes. It's no such ride if the
+// camera is still far from the stop that's being left.
+fn pace_to(id: Id) -> Pace {
+  left = @shown_stop else return :stately
+  if scene.is_between(left.thing.id, id) { :touring } else { :stately }
 }
 
 // Travels to the thing, dwells on it, and then pulls back to show it spanning its neighbor.
-action present(id: Id) {
+action present(id: Id, pace: Pace) {
   restart if running
 
   (@stop_id, @is_paused) = (id, false)
-  scene.travel_to(id, :stately)
+  scene.travel_to(id, pace)
   while not scene.has_arrived { await sleep(100ms) }
   await sleep(1.5s)
   scene.pull_back_from(id)

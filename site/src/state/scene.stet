@@ -95,7 +95,7 @@ fn glide_to(rung: F64, pace: Pace) {
 // Someone who has asked for less motion arrives at once.
 fn aimed(glide: Glide, goal: F64, pace: Pace) -> Glide {
   if Window.matches_media("(prefers-reduced-motion: reduce)") { return Glide(goal) }
-  Glide { ..glide, goal, pace }
+  glide.toward(goal, pace)
 }
 
 pub fn move_by(steps: F64) {
@@ -106,6 +106,12 @@ pub fn move_by(steps: F64) {
 
 pub fn step(rungs: Int) {
   glide_to((@travel.goal / @steps_per_rung).round() + F64(rungs), :brisk)
+}
+
+// Whether the camera is on the stretch from one thing to the other, or within a rung of it.
+pub fn is_between(one: Id, other: Id) -> Bool {
+  (some(from), some(to)) = (@climbed.rung_of(one), @climbed.rung_of(other)) else return false
+  F64(min(from, to)) - 1.0 <= @climb.value <= F64(max(from, to)) + 1.0
 }
 
 // This does nothing if the person has since gone somewhere else.
