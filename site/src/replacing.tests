@@ -1,5 +1,5 @@
 import test_tabs { BrowserTab, css }
-import ./reading { add, ava, listed, open_class, open_still, open_with }
+import ./reading { add, ava, listed, open_class, open_still, open_with, paste }
 import ./rules/examples { entry }
 import ./rules/link { pack }
 
@@ -87,4 +87,55 @@ test "things of one size take the link's order, even if the later one was here a
   tab.visit("/#{pack([lee, roy])}")
   tab.click("Replace mine")
   expect listed(tab) == ["Ms Lee", "Mr Roy"]
+}
+
+fn paste_pupils(tab: BrowserTab, lines: Str, button: Str) {
+  paste(tab, lines)
+  tab.type("Shape", "person")
+  tab.click(button)
+}
+
+test "a change goes to its pupil, though Replace mine in another tab has put her after a tie" {
+  set_time_limit(120s)
+
+  sender = open_still(browser: "sender")
+  paste_pupils(sender, "Dev, 129\nAva, 129", "Add 2 things")
+  sender.click("Share")
+  fragment = sender.value("Link").cut('#').1 else panic("the link has things")
+
+  first = open_still()
+  paste_pupils(first, "Ava, 129", "Add 1 thing")
+  first.click("Change Ava")
+  first.click("orange")
+  first.click("Save")
+  first.click("Change Ava")
+  first.type("Name", "Ava Lee")
+  second = open_still("/#{fragment}")
+  second.click("Replace mine")
+  first.click("Save")
+  for tab in [first, second] {
+    expect listed(tab) == ["A grain of sand", "A poodle", "Dev", "Ava Lee", "Our school"]
+    tab.reload()
+    expect listed(tab) == ["A grain of sand", "A poodle", "Dev", "Ava Lee", "Our school"]
+    tab.click("Take the tour")
+    expect tab.is_visible("Stop 1 of 5")
+  }
+}
+
+test "so does a new color, whether its form stayed open or was closed by accident" {
+  set_time_limit(120s)
+
+  lee = entry("Ms Lee", "170", :centimeter, :person, :blue)
+  roy = entry("Mr Roy", "1.7", :meter, :person, :teal)
+  was_closed = each(false, true)
+  first = open_with([roy])
+  first.click("Change Mr Roy")
+  first.click("pink")
+  if was_closed { first.press("escape") }
+  open_still("/#{pack([lee, roy])}").click("Replace mine")
+  if was_closed { first.click("Change Mr Roy") }
+  first.click("Save")
+  expect listed(first) == ["Ms Lee", "Mr Roy"]
+  first.click("Change Mr Roy")
+  expect first.is_checked("pink")
 }
