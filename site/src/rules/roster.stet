@@ -8,6 +8,11 @@ import ./thing { Entry, Id, Thing }
 pub type Roster { pub readonly entries: Map<Int, Entry>, next_number: Int }
   claim every number, _ in @entries { number < @next_number }
   claim every method { @next_number >= old @next_number }
+  // Forms and Undo know an entry by its number, so it keeps that until it's removed. The three
+  // methods that remove entries each claim just which ones go.
+  claim every method except [remove, withdraw, replace] {
+    every number, _ in old @entries { @entries.has(number) }
+  }
 
 pub Roster is Json
 
