@@ -14,9 +14,8 @@ pub type Ladder { pub readonly rungs: List<Thing> }
   claim every i in 1..@rungs.size { @rungs[i - 1].length.value() <= @rungs[i].length.value() }
   // All that stands before an entry of its own size is another entry, which is no newer.
   claim every i in 1..@rungs.size {
-    if @rungs[i - 1].length.value() == @rungs[i].length.value()
-        and @rungs[i].id is :addition(newer) {
-      @rungs[i - 1].id is :addition(older) and older <= newer
+    if @rungs[i - 1].length.value() == @rungs[i].length.value() and @rungs[i].id is :addition(_) {
+      @rungs[i - 1].id is :addition(_) and @rungs[i - 1].rank <= @rungs[i].rank
     }
   }
   // No stretch of more than a power of ten is empty, between two rungs or at either end.
@@ -47,6 +46,11 @@ pub fn Ladder.insert(edit self, take thing: Thing) {
   claim is_permutation(@rungs, old @rungs + [old thing])
 
   at = @rungs.find_where(rung => thing.may_precede(rung)) else @rungs.size
+
+  // It splits a step in two, so neither half is longer. Without this, the proof takes a long
+  // search.
+  prove at == 0 or @rungs[at - 1].length.value() <= thing.length.value()
+  prove at == @rungs.size or thing.length.value() <= @rungs[at].length.value()
   @rungs.insert(at, thing)
 }
 

@@ -9,7 +9,7 @@ pub data Rescue { roster: Roster, lost: Int }
 // Returns none if no entry can be read.
 pub fn rescue(text: Str) -> Rescue? {
   (rows, next_number) = parse_rows(text) catch _ { (scan_rows(text), none) }
-  roster = Roster.rebuild(rows, next_number)
+  roster = Roster.rebuild(rows, scan_ranks(text) else [], next_number)
   if roster.entries.is_empty() { return none }
 
   // A row whose start is damaged isn't found, but its size still shows that it was there.
@@ -40,6 +40,12 @@ fn scan_rows(text: Str) -> List<SavedRow> {
     number: json.try_decode<i32>(pieces[i].cut_last('[').1 else ""),
     entry: leading_entry(entry_start[1..] + pieces[i + 1]),
   })
+}
+
+// They were written as `"ranks":[[4,6],[5,7]]`, which a name can't hold either.
+fn scan_ranks(text: Str) -> List<(i32, i32)>? {
+  (pairs, _) = (try text.cut_text(`"ranks":`).1).cut('"')
+  json.try_decode<List<(i32, i32)>>(pairs.trim().trim_suffix(","))
 }
 
 fn leading_entry(text: Str) -> Entry? {

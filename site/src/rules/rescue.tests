@@ -72,3 +72,17 @@ test "entries keep their numbers, and a lost one's isn't given out again" {
   expect roster.entries.keys() == [3, 1]
   expect roster.add(entry("Ant", "4", :millimeter, :bug, :red)) == 10
 }
+
+test "ties keep a link's order in a damaged save, and a new one comes after them" {
+  [ava, dev, eli] = ["Ava", "Dev", "Eli"].map(
+    name => entry(name, "129", :centimeter, :person, :red)
+  ) else panic("there are three")
+  var roster = Roster()
+  _ = roster.add_all([ava, dev, entry("Our goldfish", "4", :inch, :fish, :red)])
+  roster.follow_order([dev, ava])
+  text = json.encode(roster)
+  damaged = each(json.pretty(text).replace(`"fish"`, `"seahorse"`), text[..text.size - 40])
+  roster = rescue(damaged)?.roster else panic("two can be read")
+  roster.add(eli)
+  expect roster.things().map(thing => thing.entry) == [dev, ava, eli]
+}

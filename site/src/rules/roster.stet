@@ -5,25 +5,39 @@ import ./length { Length }
 import ./thing { Entry, Id, Thing }
 
 // A number is never given out twice, so a removed entry can be put back under its own.
-pub type Roster { pub readonly entries: Map<Int, Entry>, next_number: Int }
+pub type Roster {
+  // The ranks that a link's order has changed, by number. They outlast a removal, for its Undo, and
+  // are saved first, so that a save that's cut short still has them.
+  ranks: Map<Int, Int> = Map(),
+  pub readonly entries: Map<Int, Entry>,
+  next_number: Int,
+}
   claim every number, _ in @entries { number < @next_number }
+  claim every number, rank in @ranks { number < @next_number and rank < @next_number }
   claim every method { @next_number >= old @next_number }
   // Forms and Undo know an entry by its number, so it keeps that until it's removed. The three
   // methods that remove entries each claim just which ones go.
   claim every method except [remove, withdraw, replace] {
     every number, _ in old @entries { @entries.has(number) }
   }
+  // Nothing but a link's order makes an entry newer.
+  claim every method except [follow_order, renew] { @ranks == old @ranks }
 
 pub Roster is Json
 
 pub fn Roster.new() -> Roster { Roster { entries: Map(), next_number: 1 } }
+
+// An entry's age, by which those of one size stand. The lowest is the oldest.
+pub fn Roster.rank(self, number: Int) -> Int { @ranks.get(number) else number }
+
+fn Roster.oldest_first(self) -> List<Int> { @entries.keys().sorted_by(number => @rank(number)) }
 
 // What could be read of one saved entry. A number past an i32 can only have come from damage, and
 // might leave no room for the next.
 pub data SavedRow { number: i32?, entry: Entry? }
 
 // An entry keeps its number, and so its age, unless that's unreadable or taken.
-pub fn Roster.rebuild(rows: [SavedRow], next_number: i32?) -> Roster {
+pub fn Roster.rebuild(rows: [SavedRow], ranks: [(i32, i32)], next_number: i32?) -> Roster {
   // Whatever is wrong with the rest, it has each entry that can be read, twins too, and no others.
   claim is_permutation(result.entries.values(), rows.filter_map(row => row.entry))
 
@@ -32,6 +46,11 @@ pub fn Roster.rebuild(rows: [SavedRow], next_number: i32?) -> Roster {
     if row.number is some(number) {
       roster.next_number = max(roster.next_number, Int(number) + 1)
     }
+  }
+
+  for (number, rank) in ranks {
+    roster.next_number = max(roster.next_number, Int(max(number, rank)) + 1)
+    roster.ranks[number] = rank
   }
 
   for at, row in rows {
@@ -58,6 +77,7 @@ spec fn differs_only_at(now: Roster, before: Roster, number: Int) -> Bool {
 pub fn Roster.add(edit self, entry: Entry) -> ignorable Int {
   claim not (old @entries).has(result) and @entries.get(result) == entry
   claim result >= old @next_number
+  claim every other, _ in old @entries { @rank(other) < @rank(result) }
   claim differs_only_at(self, old self, result)
 
   @entries[@next_number] = entry
@@ -160,7 +180,7 @@ pub fn Roster.receive(edit self, shared: [Entry]) {
 // over.
 pub fn Roster.surplus(self, shared: [Entry]) -> List<Original> {
   var theirs: List<Entry> = copy shared
-  numbers = @entries.keys().sorted().filter(number => not pair_off(edit theirs, @entries[number]))
+  numbers = @oldest_first().filter(number => not pair_off(edit theirs, @entries[number]))
   numbers.map(number => Original { number, entry: @entries[number] })
 }
 
@@ -192,38 +212,26 @@ pub fn Roster.withdraw(edit self, named: [Original]) {
   @entries.retain((number, entry) => not named.has(Original { number, entry }))
 }
 
-// There are as many of each entry as there were, whatever their numbers.
-spec fn has_same_entries(now: Roster, before: Roster) -> Bool {
-  every entry: Entry {
-    now.entries.values().count(saved => saved == entry)
-      == before.entries.values().count(saved => saved == entry)
-  }
-}
-
 // Makes entries of one size stand as they do in a link. One that's too old for its place there is
-// given a new number.
+// ranked as if it were new.
 pub fn Roster.follow_order(edit self, shared: [Entry]) {
-  claim has_same_entries(self, old self)
+  claim @entries == old @entries
 
-  var unpaired = @entries.keys().sorted(), latest = Map<Length, Int>()
+  var unpaired = @oldest_first(), latest = Map<Length, Int>()
   for offered in shared {
     at = unpaired.find_where(ours => @entries.get(ours) == offered) else continue
-    var number = unpaired.remove(at)
+    number = unpaired.remove(at)
     length = offered.measure.length()
-    if latest.get(length) is some(before) and number < before { number = @renew(number) }
-    latest[length] = number
+    if latest.get(length) is some(before) and @rank(number) < before { @renew(number) }
+    latest[length] = @rank(number)
   }
 }
 
-fn Roster.renew(edit self, number: Int) -> Int {
+fn Roster.renew(edit self, number: Int) {
   require @entries.has(number)
 
-  claim has_same_entries(self, old self)
-
-  moved = @entries.swap_remove(number) else panic("it's there")
-  @entries[@next_number] = moved
+  @ranks[number] = @next_number
   @next_number += 1
-  @next_number - 1
 }
 
 // Takes out one entry that's just like this, if there is one, so that it can't stand for two twins.
@@ -245,7 +253,9 @@ pub fn Roster.nest(self, examples: Ladder, is_sparse: Bool) -> Ladder {
   }
 
   claim every thing in result.additions() {
-    thing.id is :addition(number) and @entries.get(number) == thing.entry
+    thing.id is :addition(number)
+      and @entries.get(number) == thing.entry
+      and thing.rank == @rank(number)
   }
 
   var ladder = examples
@@ -262,11 +272,15 @@ pub fn Roster.things(self) -> List<Thing> {
   }
 
   claim every thing in result {
-    thing.id is :addition(number) and @entries.get(number) == thing.entry
+    thing.id is :addition(number)
+      and @entries.get(number) == thing.entry
+      and thing.rank == @rank(number)
   }
 
   var things = List<Thing>()
-  for number, entry in @entries { things.push(Thing(:addition(number), entry)) }
+  for number, entry in @entries {
+    things.push(Thing(:addition(number), entry, rank: @rank(number)))
+  }
 
-  things.sorted_by(thing => thing.id.number())
+  things.sorted_by(thing => thing.rank)
 }

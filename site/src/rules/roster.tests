@@ -82,4 +82,56 @@ test "after replacing, things stand just as they do for the sender" (ours: Pupil
   _ = roster.replace(roster.surplus(shared), shared)
   roster.follow_order(shared)
   expect standing(roster) == standing(roster_of(theirs))
+
+  // A reload keeps that order, and so does a link that's made from here.
+  roster = json.decode<Roster>(json.encode(roster))
+  expect standing(roster) == standing(roster_of(theirs))
+  var next_class = Roster()
+  next_class.receive(roster.things().map(thing => thing.entry))
+  expect standing(next_class) == standing(roster_of(theirs))
+}
+
+// What another tab may do that leaves a thing on the ladder.
+type Meddling = replace(Pupils) | receive(Pupils) | remove_and_undo(pick: u8) | reload
+type Meddlings = List<Meddling> where it.size <= 4
+
+test "whatever another tab has done, a change alters that one thing, just where it stands" (
+  ours: Pupils,
+  pick: u8,
+  meddlings: Meddlings,
+) {
+  var roster = roster_of(ours)
+  if ours.is_empty() { return }
+  thing = roster.things()[Int(pick) % ours.size]
+  opened = Original { number: thing.id.number(), entry: thing.entry }
+  for meddling in meddlings {
+    match meddling {
+      :replace(theirs) => {
+        shared = standing(roster_of(theirs))
+        _ = roster.replace(roster.surplus(shared).filter(named => named != opened), shared)
+        roster.follow_order(shared)
+      }
+      :receive(theirs) => roster.receive(standing(roster_of(theirs)))
+      :remove_and_undo(which) => {
+        before = standing(roster)
+        number = roster.entries.keys()[Int(which) % before.size]
+        roster.restore(number, roster.remove(number) else panic("it's there"))
+        expect standing(roster) == before
+      }
+      :reload => roster = json.decode<Roster>(json.encode(roster))
+    }
+  }
+
+  typed = Entry { ..opened.entry, name: "Changed" }
+  expected = roster.nest(bare_ladder(), false)
+    .additions()
+    .map(shown => if shown.id == thing.id { typed } else { shown.entry })
+  _ = roster.save(opened, typed)
+  expect standing(roster) == expected
+}
+
+test "a save from before there were ranks has its ties in the order of their numbers" {
+  (lee, roy) = (entry("Lee", "1", :yard, :person, :red), entry("Roy", "3", :foot, :person, :red))
+  rows = "[[6,{json.encode(lee)}],[5,{json.encode(roy)}]]"
+  expect standing(json.decode<Roster>(`{"entries":` + rows + `,"next_number":7}`)) == [roy, lee]
 }

@@ -50,13 +50,15 @@ pub type Thing {
   pub readonly entry: Entry,
   pub readonly length: Length,
   pub readonly fact: Text,
+  // Among entries of one size, the lowest is the oldest.
+  pub readonly rank: Int,
 }
   claim @length.value() == @entry.measure.value()
   claim is_in_reach(@length)
 
-pub fn Thing.new(id: Id, take entry: Entry, fact: Str = "") -> Thing {
+pub fn Thing.new(id: Id, take entry: Entry, fact: Str = "", rank: Int? = none) -> Thing {
   length = entry.measure.length()
-  Thing { id, entry, length, fact }
+  Thing { id, entry, length, fact, rank: rank else id.number() }
 }
 
 pub fn Thing.is_addition(self) -> Bool { @id is :addition(_) }
@@ -66,6 +68,5 @@ pub fn Thing.is_addition(self) -> Bool { @id is :addition(_) }
 pub fn Thing.may_precede(self, other: Thing) -> Bool {
   if not other.length.is_at_most(@length) { return true }
   if not @length.is_at_most(other.length) { return false }
-  :addition(newer) = other.id else return true
-  @id is :addition(older) and older <= newer
+  not other.is_addition() or (@is_addition() and @rank <= other.rank)
 }
