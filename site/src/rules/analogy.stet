@@ -19,9 +19,9 @@ pub fn pea_analogy(part: Thing, whole: Thing, ladder: Ladder, system: System) ->
   if whole.length.is_at_most(part.length.tenfold()) { return none }
   scaled = pea.enlarged(whole.length, part.length)
   (named, relation) = try likeness(part, whole, ladder)
-  "If {mid_sentence(part.entry.name)} were the size of a pea, {mid_sentence(whole.entry.name)}"
+  "If {mid_sentence(part.entry)} were the size of a pea, {mid_sentence(whole.entry)}"
     + " would measure {size_text(scaled, system)}."
-    + " That's {relation.words} {mid_sentence(named.entry.name)}."
+    + " That's {relation.words} {mid_sentence(named.entry)}."
 }
 
 // The thing that the sentence ends with. Every size here is multiplied by the part's length, so

@@ -1,7 +1,9 @@
 // Puts lengths and counts into words.
+import unicode
 import ./amount { Amount }
 import ./length { Length, Measure, Unit }
 import ./ratio { Ratio }
+import ./thing { Entry }
 
 pub table System | label: Str {
   metric         | "Metric"
@@ -112,7 +114,15 @@ pub fn power_text(power: Int) -> Text {
 }
 
 // A name as it reads in the middle of a sentence, so that "The Moon" becomes "the Moon".
-pub fn mid_sentence(name: Str) -> Text {
+pub fn mid_sentence(entry: Entry) -> Text {
+  spec words = unicode.words(entry.name)
+
+  // A person's name is just as it was typed, unless its second word begins with a to z.
+  claim if entry.shape == :person and result != entry.name {
+    words.size >= 2 and words[1].size > 0 and 'a' <= words[1][0] <= 'z'
+  }
+
+  name = entry.name
   (first, some(rest)) = name.cut(' ') else return name
   if first is not ("A" | "An" | "The" | "Our" | "My" | "One") { return name }
   "{first.lower_ascii()} {rest}"

@@ -1,4 +1,6 @@
+import ./examples { entry }
 import ./helpers { length_of }
+import ./shapes { Shape }
 
 test "a size is shown in the unit that suits it" {
   expect size_text(length_of("2", :foot), :metric) == "61 cm"
@@ -61,10 +63,14 @@ test "a count says when it has been rounded" {
   expect count_text(Ratio(length_of("1e25", :meter), poodle)) == "about 1.67 × 10²⁵"
 }
 
+fn in_sentence(name: Str, shape: Shape = :ball) -> Text {
+  mid_sentence(entry(name, "1", :meter, shape, :red))
+}
+
 test "only a leading article loses its capital in a sentence" {
-  expect mid_sentence("The Moon") == "the Moon"
-  expect mid_sentence("Theo the cat") == "Theo the cat"
-  expect mid_sentence("A") == "A"
+  expect in_sentence("The Moon") == "the Moon"
+  expect in_sentence("Theo the cat") == "Theo the cat"
+  expect in_sentence("A") == "A"
 }
 
 test "a scale bar's length is a round number of its own unit" {

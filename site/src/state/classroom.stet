@@ -82,7 +82,7 @@ action offer_undo(removed: List<Original>) {
   overlap if running
 
   first = removed.first() else return
-  what = if removed.size == 1 { mid_sentence(first.entry.name) } else { "{removed.size} things" }
+  what = if removed.size == 1 { mid_sentence(first.entry) } else { "{removed.size} things" }
   if await toasts.show_with_button("Removed {what}.", "Undo") {
     change(roster => {
       for gone in removed { roster.restore(gone.number, gone.entry) }

@@ -63,10 +63,10 @@ pub view Heading(thing: Thing) {
 pub view SpanCount(part: Thing, whole: Thing) {
   <p class="span-count">
     if part.length == whole.length {
-      "It's " <strong>"just the same size"</strong> " as {mid_sentence(whole.entry.name)}."
+      "It's " <strong>"just the same size"</strong> " as {mid_sentence(whole.entry)}."
     } else {
       "It takes " <strong>{count_text(Ratio(whole.length, part.length))}</strong>
-      " of these to span {mid_sentence(whole.entry.name)}."
+      " of these to span {mid_sentence(whole.entry)}."
       if difference_text(part, whole, units.system) is some(sentence) {
         " " <span class="sentence">{sentence}</span>
       }

@@ -27,7 +27,7 @@ pub view CarriedTag() {
     <div class="tag" style.left="{carry.pointer.0}px" style.top="{carry.pointer.1}px">
       <b>{thing.entry.name}</b>
       if carry.target is some(id) and classroom.ladder.find(id) is some(other) {
-        <span>"Let go to stand it beside {mid_sentence(other.entry.name)}"</span>
+        <span>"Let go to stand it beside {mid_sentence(other.entry)}"</span>
       } else {
         <span>"Drag it to anything in the scene or the list"</span>
       }

@@ -16,7 +16,7 @@ fn company_of(typed: Draft, replaces: Original?) -> Company? {
   (ladder, id) = classroom.try_out(replaces, entry)
   rung = try ladder.rung_of(id)
   things = ladder.rungs[max(rung - 1, 0)..min(rung + 2, ladder.rungs.size)]
-  names = things.filter(thing => thing.id != id).map(thing => mid_sentence(thing.entry.name))
+  names = things.filter(thing => thing.id != id).map(thing => mid_sentence(thing.entry))
   place = if names.size == 2 { "between" } else { "beside" }
   Company { things, sentence: "It will stand {place} {names.join(" and ")}." }
 }
