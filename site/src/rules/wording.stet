@@ -123,7 +123,14 @@ pub fn mid_sentence(entry: Entry) -> Text {
   }
 
   name = entry.name
+  if entry.shape == :person and not is_description(name) { return name }
   (first, some(rest)) = name.cut(' ') else return name
   if first is not ("A" | "An" | "The" | "Our" | "My" | "One") { return name }
   "{first.lower_ascii()} {rest}"
+}
+
+// "Our teacher" describes someone, but "An Nguyen" and "My Linh" are what they're called.
+fn is_description(name: Str) -> Bool {
+  second = unicode.words(name).get(1) else return false
+  second.get(0) is some('a'..='z')
 }

@@ -73,6 +73,22 @@ test "only a leading article loses its capital in a sentence" {
   expect in_sentence("A") == "A"
 }
 
+test "a person's does only before a small letter from a to z, and other shapes' always do" {
+  article = each("A", "An", "The", "Our", "My", "One")
+  for rest in ["Nguyen", "Đỗ", "đỗ", "élève", "2nd cousin", " Linh", "Linh thi", "(twin)"] {
+    expect in_sentence("{article} {rest}", shape: :person) == "{article} {rest}"
+    for shape in Shape.all.filter(other => other != :person) {
+      expect in_sentence("{article} {rest}", shape: shape) == "{article.lower_ascii()} {rest}"
+    }
+  }
+
+  for rest in ["aunt", "zookeeper", " teacher", "friend Linh"] {
+    expect in_sentence("{article} {rest}", shape: :person) == "{article.lower_ascii()} {rest}"
+  }
+
+  expect in_sentence("Ava de Souza", shape: :person) == "Ava de Souza"
+}
+
 test "a scale bar's length is a round number of its own unit" {
   expect round_down(length_of("38", :centimeter), :metric) == length_of("20", :centimeter)
   expect round_down(length_of("38", :centimeter), :imperial) == length_of("1", :foot)
