@@ -93,3 +93,24 @@ test "the pea sentence names the nearest thing" {
   compare_with(tab, "grown-up")
   expect tab.texts(css(".analogy"))[0].ends_with("measure 2.43 m. That's less than a car.")
 }
+
+test "spaces before or after a search make no difference" {
+  set_time_limit(120s)
+
+  tab = open_still()
+  for (search, first) in [("Moon", "The Moon"), ("school bus", "A school bus"), ("car", "A car")] {
+    tab.type("Stand it beside", search)
+    offered = tab.texts(css("[role='listbox'] [role='option']"))
+    expect offered.first() == first
+    for spaced in ["{search} ", "  {search}", "\u{a0}{search}\u{a0}"] {
+      tab.type("Stand it beside", spaced)
+      expect tab.texts(css("[role='listbox'] [role='option']")) == offered
+      expect tab.value("Stand it beside") == spaced
+    }
+  }
+
+  tab.type("Stand it beside", " ")
+  expect tab.texts(css("[role='listbox'] [role='option']")).first() == "A proton"
+  compare_with(tab, " school ")
+  expect tab.texts(css(".span-count")) == ["It takes 120 of these to span our school."]
+}
