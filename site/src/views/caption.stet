@@ -1,6 +1,7 @@
 // The card that describes whatever the camera is nearest to.
 import icons { Icon }
 import text_search
+import unicode
 import widgets/combobox
 import ../rules/difference { difference_text }
 import ../rules/ratio { Ratio }
@@ -30,11 +31,12 @@ pub view Caption() {
 
 view Picker(thing: Thing) {
   var search = ""
+  live wanted = unicode.trim(@search)
 
   // The shortest name is the closest match, so that "car" finds a car before a carbon nucleus.
   live matches = scene.things
-    .filter(other => other.id != thing.id and text_search.contains(other.entry.name, @search))
-    .sorted_by(other => if @search.is_empty() { 0 } else { other.entry.name.size })
+    .filter(other => other.id != thing.id and text_search.contains(other.entry.name, @wanted))
+    .sorted_by(other => if @wanted.is_empty() { 0 } else { other.entry.name.size })
 
   <combobox.Combobox
     aria-label="Stand it beside"
