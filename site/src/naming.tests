@@ -1,5 +1,6 @@
 import test_tabs { css }
-import ./reading { open_still, paste }
+import ./reading { compare_with, fill_in, open_still, open_with, paste }
+import ./rules/examples { entry }
 
 with test_tabs
 
@@ -23,4 +24,15 @@ test "a pupil's name keeps its capital on the cards and in a message, but our te
 
   tab.click("Remove An Nguyen")
   expect tab.is_visible("Removed An Nguyen.")
+}
+
+test "it keeps it in the form's preview and in the pea sentence too" {
+  tab = open_with([entry("My Linh", "133", :centimeter, :person, :red)])
+  tab.click("Add a thing")
+  fill_in(tab, "A desk", "140", "centimeters")
+  expect tab.texts(css("figcaption")) == ["It will stand between My Linh and a grown-up."]
+  tab.click("Cancel")
+  tab.click("Go to My Linh")
+  compare_with(tab, "whale")
+  expect tab.has_text(css(".analogy"), "If My Linh were the size of a pea, a blue whale would")
 }
