@@ -1,5 +1,7 @@
 # Reviews
 
+Since these were written, bugs 1, 2, 4 and 6 of the first review and bug 2 of the second have been fixed. The other five are open. On all ten questions, the owner chose to keep what the page does.
+
 ## 2027-01-08, of d1dd1f3
 
 I drove the built page in Chromium, at sizes from 360 by 740 to 1280 by 800.
