@@ -27,7 +27,7 @@ pub Roster is Json
 
 pub fn Roster.new() -> Roster { Roster { entries: Map(), next_number: 1 } }
 
-// An entry's age, by which those of one size stand. The lowest is the oldest.
+// Entries of one size stand in the order of their ranks, and the lowest counts as the oldest.
 pub fn Roster.rank(self, number: Int) -> Int { @ranks.get(number) else number }
 
 fn Roster.oldest_first(self) -> List<Int> { @entries.keys().sorted_by(number => @rank(number)) }
@@ -36,7 +36,7 @@ fn Roster.oldest_first(self) -> List<Int> { @entries.keys().sorted_by(number => 
 // might leave no room for the next.
 pub data SavedRow { number: i32?, entry: Entry? }
 
-// An entry keeps its number, and so its age, unless that's unreadable or taken.
+// An entry keeps its number, and with it its rank, unless that's unreadable or taken.
 pub fn Roster.rebuild(rows: [SavedRow], ranks: [(i32, i32)], next_number: i32?) -> Roster {
   // Whatever is wrong with the rest, it has each entry that can be read, twins too, and no others.
   claim is_permutation(result.entries.values(), rows.filter_map(row => row.entry))
