@@ -47,10 +47,10 @@ pub fn Ladder.insert(edit self, take thing: Thing) {
 
   at = @rungs.find_where(rung => thing.may_precede(rung)) else @rungs.size
 
-  // It splits a step in two, so neither half is longer. Without this, the proof takes a long
-  // search.
-  prove at == 0 or @rungs[at - 1].length.value() <= thing.length.value()
-  prove at == @rungs.size or thing.length.value() <= @rungs[at].length.value()
+  // It splits a step in two, so both halves are short. Saying so spares the proof a long search.
+  spec size = thing.length.value()
+  prove at == 0 or @rungs[at - 1].length.value() <= size <= 10 * @rungs[at - 1].length.value()
+  prove at == @rungs.size or size <= @rungs[at].length.value() <= 10 * size
   @rungs.insert(at, thing)
 }
 
@@ -62,6 +62,8 @@ pub fn Ladder.insert_all(edit self, additions: [Thing]) {
   for at, thing in additions {
     invariant is_permutation(@rungs, old @rungs + additions[..at])
 
+    // This step spares the proof a long search too.
+    prove old @rungs + additions[..at + 1] == old @rungs + additions[..at] + [thing]
     @insert(thing)
   }
 
