@@ -1,11 +1,11 @@
-import json
 import test_tabs { BrowserTab, css }
-import ./reading {
-  add, caption_title, drawn, drawn_ratio, expect_drawn_as, fill_in, listed, open_still, open_with,
-}
 import ./rules/draft { offers }
 import ./rules/examples { entry }
-import ./rules/roster { Roster }
+import ./tests/helpers/opening { open_still, open_with }
+import ./tests/helpers/reading {
+  caption_title, drawn, drawn_ratio, expect_drawn_as, listed, saved_roster,
+}
+import ./tests/helpers/steps { add, fill_in }
 
 with test_tabs
 
@@ -213,6 +213,5 @@ fn expect_both_kept(first: BrowserTab, early: Field, second: BrowserTab, late: F
     }
   }
 
-  saved = json.decode<Roster>(first.stored(:local, "roster") else panic("it has been saved"))
-  expect saved.entries.get(1) == expected
+  expect saved_roster(first).entries.get(1) == expected
 }

@@ -1,5 +1,7 @@
 import test_tabs { css, role, wait }
-import ./reading { add, caption_title, open_still }
+import ./tests/helpers/opening { open_still }
+import ./tests/helpers/reading { caption_title }
+import ./tests/helpers/steps { add }
 
 with test_tabs
 
@@ -26,8 +28,8 @@ test "on a small laptop, the tour's card doesn't cover what it describes" {
   tab.resize(1024, 600)
   tab.click("Take the tour")
   wait(3s)
-  (card, copies) = (tab.bounding_box(css(".caption")), tab.bounding_boxes(css(".copy")))
-  expect copies.size == 5 and not copies.any(box => box.overlaps(card))
+  (caption, copies) = (tab.bounding_box(css(".caption")), tab.bounding_boxes(css(".copy")))
+  expect copies.size == 5 and not copies.any(box => box.overlaps(caption))
 }
 
 test "the arrow keys don't move the scene while a control is using them" {

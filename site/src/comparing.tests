@@ -1,5 +1,7 @@
 import test_tabs { css, open_tab, role, wait }
-import ./reading { add, caption_title, compare_with, drawn, drawn_ratio, figure, open_still }
+import ./tests/helpers/opening { open_still }
+import ./tests/helpers/reading { caption_title, counts, drawn, drawn_ratio, figure }
+import ./tests/helpers/steps { add, compare_with }
 
 with test_tabs
 
@@ -8,7 +10,7 @@ test "two things stand side by side at true scale, and then go back" {
   compare_with(tab, "whale")
   expect tab.count(css(".thing")) == 2
   expect drawn_ratio(tab, "A blue whale", "A poodle").is_near(40.0, 1e-6)
-  expect tab.texts(css(".span-count")) == ["It takes 40 of these to span a blue whale."]
+  expect counts(tab) == ["It takes 40 of these to span a blue whale."]
   expect tab.texts(css(".analogy")) == [
     "If a poodle were the size of a pea, a blue whale would measure 40 cm. That's more than a soccer ball.",
   ]
@@ -35,7 +37,7 @@ test "things of one size are said to be so" {
   tab = open_still()
   add(tab, "Desk", "0.75", "meters")
   compare_with(tab, "poodle")
-  expect tab.texts(css(".span-count")) == ["It's just the same size as Desk."]
+  expect counts(tab) == ["It's just the same size as Desk."]
 }
 
 test "removing one of the two ends the comparison for good" {
@@ -112,5 +114,5 @@ test "spaces before or after a search make no difference" {
   tab.type("Stand it beside", " ")
   expect tab.texts(css("[role='listbox'] [role='option']")).first() == "A proton"
   compare_with(tab, " school ")
-  expect tab.texts(css(".span-count")) == ["It takes 120 of these to span our school."]
+  expect counts(tab) == ["It takes 120 of these to span our school."]
 }

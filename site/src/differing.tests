@@ -1,20 +1,20 @@
 import test_tabs { BrowserTab, css, wait }
-import ./reading { compare_with, drawn, open_still, paste, paste_class }
+import ./tests/helpers/fixtures { open_pasted_class }
+import ./tests/helpers/opening { open_still }
+import ./tests/helpers/reading { counts, drawn }
+import ./tests/helpers/steps { compare_with, paste }
 
 with test_tabs
 
-fn counts(tab: BrowserTab) -> List<Text> { tab.texts(css(".span-count")) }
-
-fn tour_to_ava() -> BrowserTab {
-  tab = open_still()
-  paste_class(tab)
+fn tour_to_first_pupil() -> BrowserTab {
+  tab = open_pasted_class()
   tab.click("Take the tour")
   for _ in 0..2 { tab.click("Next stop") }
   tab
 }
 
 test "the tour says how much taller the next thing is, if it's near in size" {
-  tab = tour_to_ava()
+  tab = tour_to_first_pupil()
   expect counts(tab) == ["It's just the same size as Eli."]
   tab.click("Next stop")
   expect counts(tab) == ["It takes about 1.08 of these to span Cara. Cara is 10.7 cm taller."]
@@ -31,8 +31,7 @@ test "the tour says how much taller the next thing is, if it's near in size" {
 }
 
 test "so do the ordinary card and a comparison" {
-  tab = open_still()
-  paste_class(tab)
+  tab = open_pasted_class()
   tab.click("Go to Eli")
   expect counts(tab) == ["It takes about 1.08 of these to span Cara. Cara is 10.7 cm taller."]
   tab.click("Go to Ava")
@@ -49,20 +48,21 @@ test "at 1.5 times the size there's no difference, and a second copy" {
   expect tab.count(css(".difference")) == 0
 }
 
-fn marked(tab: BrowserTab, attribute: Str) -> F64 {
+fn difference_mark(tab: BrowserTab, attribute: Str) -> F64 {
   tab.attribute(css(".difference rect"), attribute)?.to_float() else panic("it's a number")
 }
 
 test "the scene marks the difference at true scale, in place of a second copy" {
-  tab = tour_to_ava()
+  tab = tour_to_first_pupil()
   wait(3s)
   expect tab.count(css(".copy")) == 1 and tab.count(css(".difference")) == 0
   tab.click("Next stop")
   wait(3s)
   (eli, cara) = (drawn(tab, "Eli"), drawn(tab, "Cara"))
   expect tab.count(css(".copy")) == 1 and tab.texts(css(".difference text")) == ["10.7 cm"]
-  expect (marked(tab, "height") / eli.size).is_near(10.7 / 129.0, 1e-9)
-  expect marked(tab, "y").is_near(cara.top, 1e-6) and marked(tab, "x").is_near(eli.left, 1e-6)
+  expect (difference_mark(tab, "height") / eli.size).is_near(10.7 / 129.0, 1e-9)
+  expect difference_mark(tab, "y").is_near(cara.top, 1e-6)
+    and difference_mark(tab, "x").is_near(eli.left, 1e-6)
 }
 
 test "along a thing that isn't tall, the mark is at its far end" {
@@ -72,6 +72,6 @@ test "along a thing that isn't tall, the mark is at its far end" {
   compare_with(tab, "Long bus")
   bus = drawn(tab, "Long bus")
   expect tab.count(css(".copy")) == 1 and tab.texts(css(".difference text")) == ["1 m"]
-  expect (marked(tab, "width") / bus.size).is_near(0.2, 1e-9)
-  expect marked(tab, "x").is_near(bus.left + 0.8 * bus.size, 1e-6)
+  expect (difference_mark(tab, "width") / bus.size).is_near(0.2, 1e-9)
+  expect difference_mark(tab, "x").is_near(bus.left + 0.8 * bus.size, 1e-6)
 }

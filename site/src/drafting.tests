@@ -1,5 +1,5 @@
 import test_tabs
-import ./reading { open_still }
+import ./tests/helpers/opening { open_still }
 
 with test_tabs
 

@@ -1,5 +1,6 @@
 import test_tabs { BrowserTab, css, open_blank_tab }
-import ./reading { caption_title, drawn, figure, open_still }
+import ./tests/helpers/opening { open_still }
+import ./tests/helpers/reading { caption_title, drawn, figure }
 
 with test_tabs
 

@@ -1,5 +1,7 @@
 import test_tabs { BrowserTab, css }
-import ./reading { compare_with, drawn_ratio, listed, open_still, paste }
+import ./tests/helpers/opening { open_still }
+import ./tests/helpers/reading { drawn_ratio, listed, remarks }
+import ./tests/helpers/steps { compare_with, paste, paste_people, share }
 
 with test_tabs
 
@@ -7,16 +9,13 @@ const pupils = "Ava, 129\nBen, 1.4 m\nCara, 4'7\"\nDev, 59.5 in\nEli, 4.5 ft\nLe
 
 fn rows(tab: BrowserTab) -> List<Text> { tab.texts(css("aside li")) }
 
-fn card(tab: BrowserTab) -> List<Text> { tab.texts(css(".caption .measure, .caption .span-count")) }
+fn size_and_counts(tab: BrowserTab) -> List<Text> {
+  tab.texts(css(".caption .measure, .caption .span-count"))
+}
 
 fn label_of(tab: BrowserTab, name: Str) -> Text {
   at = tab.texts(css(".label .name")).find(name) else panic("it has a label")
   tab.texts(css(".label .size"))[at]
-}
-
-fn paste_people(tab: BrowserTab, lines: Str) {
-  paste(tab, lines)
-  tab.type("Shape", "person")
 }
 
 fn open_in_feet() -> BrowserTab {
@@ -37,7 +36,7 @@ test "the preview and both lists give heights in feet and inches" {
 
   tab = open_in_feet()
   paste_people(tab, pupils)
-  previewed = tab.texts(css("dialog li small"))
+  previewed = remarks(tab)
   expect previewed == [
     "4 ft 3 in (129 cm)",
     "4 ft 7 in (1.4 m)",
@@ -72,9 +71,9 @@ test "the card and the label give a height, but a difference is from the exact s
 
   tab = open_with_pupils()
   tab.click("Go to Ava")
-  expect card(tab)[0] == "4 ft 3 in tall" and label_of(tab, "Ava") == "4 ft 3 in"
+  expect size_and_counts(tab)[0] == "4 ft 3 in tall" and label_of(tab, "Ava") == "4 ft 3 in"
   compare_with(tab, "Ben")
-  expect card(tab)
+  expect size_and_counts(tab)
     == ["4 ft 3 in tall", "It takes about 1.09 of these to span Ben. Ben is 4.33 in taller."]
   expect label_of(tab, "Ben") == "4 ft 7 in" and tab.texts(css(".difference text")) == ["4.33 in"]
   expect drawn_ratio(tab, "Ben", "Ava").is_near(140.0 / 129.0, 1e-9)
@@ -86,7 +85,7 @@ test "in the tour, two people of one height still differ" {
   tab = open_with_pupils()
   tab.click("Take the tour")
   for _ in 0..6 { tab.click("Next stop") }
-  expect card(tab)
+  expect size_and_counts(tab)
     == ["4 ft 7 in tall", "It takes about 1 of these to span Ben. Ben is 0.118 in taller."]
 }
 
@@ -103,7 +102,8 @@ test "a person under 3 ft or over 8 ft keeps decimal feet" {
   paste_people(tab, "Statue, 47.4 m")
   tab.click("Add 1 thing")
   tab.click("Go to Z")
-  expect card(tab)[1] == "It takes about 1.03 of these to span Statue. Statue is 4.59 ft taller."
+  expect size_and_counts(tab)[1]
+    == "It takes about 1.03 of these to span Statue. Statue is 4.59 ft taller."
 }
 
 test "what's changed, saved and shared is still the exact length" {
@@ -114,13 +114,12 @@ test "what's changed, saved and shared is still the exact length" {
   expect tab.value("Longest side") == "129" and tab.value("Unit") == "centimeter"
   tab.click("violet")
   tab.click("Save")
-  tab.click("Share")
-  link = tab.value("Link")
+  link = share(tab)
   tab.click("Close")
   tab.type("Show sizes in", "Metric")
   expect rows(tab).has("Ava 1.29 m (129 cm)") and rows(tab).has("Cara 1.4 m (55 in)")
 
-  student = open_still(address: "/#{link.cut('#').1 else ""}", browser: "student")
+  student = open_still(address: link, browser: "student")
   student.click("Add to mine")
   expect rows(student) == rows(tab)
 }
@@ -154,12 +153,12 @@ test "a thing that would read as less than a shorter person is in feet and inche
     "4.58 ft (55 in)",
     "5 ft 7 in (170.1 cm)",
   ]
-  expect tab.texts(css("dialog li small")) == sizes
+  expect remarks(tab) == sizes
   tab.click("Add 4 things")
   expect listed(tab)[2..6] == ["Big box", "Mr Dev", "Desk", "Tree"]
   expect tab.texts(css("aside small"))[2..6] == [sizes[2], sizes[0], sizes[1], sizes[3]]
   tab.click("Go to Desk")
-  expect card(tab)[0] == "5 ft across" and label_of(tab, "Desk") == "5 ft"
+  expect size_and_counts(tab)[0] == "5 ft across" and label_of(tab, "Desk") == "5 ft"
 
   tab.click("Remove Mr Dev")
   expect rows(tab).has("Desk 4.97 ft (59.6 in)")

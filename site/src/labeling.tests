@@ -1,5 +1,7 @@
 import test_tabs { BrowserTab, css }
-import ./reading { add, caption_title, compare_with, open_still }
+import ./tests/helpers/opening { open_still }
+import ./tests/helpers/reading { caption_title }
+import ./tests/helpers/steps { add, compare_with }
 
 with test_tabs
 

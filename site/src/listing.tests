@@ -1,5 +1,7 @@
 import test_tabs { BrowserTab, css }
-import ./reading { add, caption_title, drawn, listed, open_still }
+import ./tests/helpers/opening { open_still }
+import ./tests/helpers/reading { caption_title, drawn, listed, saved_text }
+import ./tests/helpers/steps { add, share }
 
 with test_tabs
 
@@ -61,7 +63,7 @@ test "saved things that can't be read don't give way to the samples without a wo
   tab = open_still()
   add(tab, "Our class goldfish", "4", "inches")
   expect tab.count(css("aside .alert")) == 0
-  tab.store(:local, "roster", tab.stored(:local, "roster")?.replace(`"fish"`, `"seahorse"`))
+  tab.store(:local, "roster", saved_text(tab).replace(`"fish"`, `"seahorse"`))
   tab.reload()
   expect tab.count(css("aside .alert"), showing: "can't be read") == 1
 
@@ -90,8 +92,7 @@ test "among things of one size the oldest is first, after a change, an Undo or a
   tab.click("Undo")
   expect_oldest_first(tab)
 
-  tab.click("Share")
-  student = open_still(address: "/#{tab.value("Link").cut('#').1 else ""}", browser: "student")
+  student = open_still(address: share(tab), browser: "student")
   student.click(each("Add to mine", "Replace mine"))
   expect_oldest_first(student)
 }

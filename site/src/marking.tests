@@ -1,6 +1,8 @@
 import test_tabs { BrowserTab, css, open_tab, wait }
-import ./reading { caption_title, compare_with, open_still, open_with }
 import ./rules/examples { entry }
+import ./tests/helpers/opening { open_still, open_with }
+import ./tests/helpers/reading { caption_title }
+import ./tests/helpers/steps { compare_with }
 
 with test_tabs
 
@@ -10,7 +12,7 @@ fn open_pupils() -> BrowserTab {
   )
 }
 
-fn marked(tab: BrowserTab) -> List<Text> { tab.texts(css("li.current b")) }
+fn marked_rows(tab: BrowserTab) -> List<Text> { tab.texts(css("li.current b")) }
 
 fn is_mark_in_sight(tab: BrowserTab) -> Bool {
   (row, panel) = (tab.bounding_box(css("li.current")), tab.bounding_box(css(".listing")))
@@ -28,7 +30,7 @@ test "at every stop, the pupil's row is marked and in sight, and the page stays 
   tab.click("Take the tour")
   if scrolled > 0.0 { tab.scroll_by(css(".caption h2"), 0.0, scrolled) }
   for stop in 1..=28 {
-    expect marked(tab) == ["Pupil {stop}"] and is_mark_in_sight(tab)
+    expect marked_rows(tab) == ["Pupil {stop}"] and is_mark_in_sight(tab)
     tab.press("right")
     expect top_of(tab, ".app") == -scrolled
   }
@@ -39,9 +41,9 @@ test "in a comparison, the smaller thing is marked, as it's the one that the car
   tab.press("right")
   compare_with(tab, "apple")
   tab.click("Whole ladder")
-  expect marked(tab) == ["An apple"] and is_mark_in_sight(tab)
+  expect marked_rows(tab) == ["An apple"] and is_mark_in_sight(tab)
   tab.click("Put them back")
-  expect marked(tab) == ["A grown-up"] and is_mark_in_sight(tab)
+  expect marked_rows(tab) == ["A grown-up"] and is_mark_in_sight(tab)
 }
 
 test "the mark is on a stop while the tour travels there, and follows the view in a pause" {
@@ -49,10 +51,10 @@ test "the mark is on a stop while the tour travels there, and follows the view i
   tab.set_frame_rate(4)
   tab.click("Whole ladder")
   tab.click("Take the tour")
-  expect marked(tab) == ["A grain of sand"]
+  expect marked_rows(tab) == ["A grain of sand"]
   tab.press("home")
   wait(5s)
-  expect marked(tab) == ["A proton"] and is_mark_in_sight(tab)
+  expect marked_rows(tab) == ["A proton"] and is_mark_in_sight(tab)
 }
 
 test "the list stays still while a row, the sky or the ruler is dragged, and then catches up" {
@@ -78,5 +80,5 @@ test "a row that's clicked stays where it is while the camera travels" {
   before = top_of(tab, "aside ol")
   tab.click("Go to The Milky Way")
   always(() => top_of(tab, "aside ol").is_near(before, 6.0), () => wait(4s))
-  expect marked(tab) == ["The Milky Way"]
+  expect marked_rows(tab) == ["The Milky Way"]
 }

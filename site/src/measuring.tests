@@ -1,5 +1,7 @@
 import test_tabs { css }
-import ./reading { fill_in, listed, open_still, paste }
+import ./tests/helpers/opening { open_still }
+import ./tests/helpers/reading { listed, remarks }
+import ./tests/helpers/steps { fill_in, paste, paste_people }
 
 with test_tabs
 
@@ -7,10 +9,9 @@ const ways_to_write = "or like 3 1/2 in, 4 ft 7 in, 2.5 million km or 3 x 10^8 m
 
 fn expect_refused(sizes: [Str], reason: Str) {
   tab = open_still()
-  paste(tab, sizes.map(size => "Cara, {size}").join("\n"))
-  tab.type("Shape", "person")
-  remarks = tab.texts(css("dialog li small"))
-  expect remarks.size == sizes.size and remarks.all(remark => remark.contains(reason))
+  paste_people(tab, sizes.map(size => "Cara, {size}").join("\n"))
+  reasons = remarks(tab)
+  expect reasons.size == sizes.size and reasons.all(remark => remark.contains(reason))
   expect tab.is_disabled("Add 0 things")
   tab.click("Cancel")
 
@@ -42,6 +43,6 @@ test "a number that can't be read isn't blamed on its unit, but a bad unit is" {
 test "a point elsewhere is still a decimal point" {
   tab = open_still()
   paste(tab, "A, 4ft7in\nB, 4 ft 0.5 in\nC, 4 ft 7.5 in\nD, 4.7 ft\nE, .5 m")
-  expect tab.texts(css("dialog li small"))
+  expect remarks(tab)
     == ["1.4 m (55 in)", "1.23 m (48.5 in)", "1.41 m (55.5 in)", "1.43 m (4.7 ft)", "50 cm (0.5 m)"]
 }

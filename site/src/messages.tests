@@ -1,6 +1,8 @@
 import test_tabs { BrowserTab, css, wait }
-import ./reading { listed, open_still, open_with, paste }
 import ./rules/examples { entry }
+import ./tests/helpers/opening { open_still, open_with }
+import ./tests/helpers/reading { listed }
+import ./tests/helpers/steps { paste }
 
 with test_tabs
 

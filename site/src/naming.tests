@@ -1,6 +1,7 @@
 import test_tabs { css }
-import ./reading { compare_with, fill_in, open_still, open_with, paste }
 import ./rules/examples { entry }
+import ./tests/helpers/opening { open_still, open_with }
+import ./tests/helpers/steps { compare_with, fill_in, paste_people }
 
 with test_tabs
 
@@ -8,8 +9,7 @@ test "a pupil's name keeps its capital on the cards and in a message, but our te
   set_time_limit(120s)
 
   tab = open_still()
-  paste(tab, "Ava, 129\nAn Nguyen, 131\nMy Linh, 133\nAn Đỗ, 135\nOur teacher, 165")
-  tab.type("Shape", "person")
+  paste_people(tab, "Ava, 129\nAn Nguyen, 131\nMy Linh, 133\nAn Đỗ, 135\nOur teacher, 165")
   tab.click("Add 5 things")
   for (name, next) in [
     ("Ava", "An Nguyen"),

@@ -1,9 +1,10 @@
-import json
 import test_tabs { BrowserTab, css }
-import ./reading { add, caption_title, listed, open_still, paste, paste_class, seven_lines }
 import ./rules/examples { entry }
-import ./rules/roster { Roster }
 import ./rules/thing { Entry }
+import ./tests/helpers/fixtures { open_pasted_class, pupil_lines, seven_lines }
+import ./tests/helpers/opening { open_still }
+import ./tests/helpers/reading { caption_title, listed, remarks, saved_roster }
+import ./tests/helpers/steps { add, paste, paste_people }
 
 with test_tabs
 
@@ -11,20 +12,16 @@ const box = "One thing on each line"
 
 fn previewed(tab: BrowserTab) -> List<Text> { tab.texts(css("dialog li b")) }
 
-fn remarks(tab: BrowserTab) -> List<Text> { tab.texts(css("dialog li small")) }
-
 fn is_open(tab: BrowserTab) -> Bool { tab.count(css("dialog")) == 1 }
 
 // What has been saved besides the samples, with the oldest first.
-fn saved(tab: BrowserTab) -> List<Entry> {
-  roster = json.decode<Roster>(tab.stored(:local, "roster") else panic("it has been saved"))
-  roster.things().filter(thing => thing.id.number() > 3).map(thing => thing.entry)
+fn saved_additions(tab: BrowserTab) -> List<Entry> {
+  saved_roster(tab).things().filter(thing => thing.id.number() > 3).map(thing => thing.entry)
 }
 
 test "the good lines are added, and the refused ones stay in the box" {
   tab = open_still()
-  paste(tab, seven_lines)
-  tab.type("Shape", "person")
+  paste_people(tab, seven_lines)
   expect previewed(tab)
     == ["Line 1: Name Height", "Ava", "Ben", "Cara", "Line 6: Dev, 1,29 m", "Eli"]
   expect remarks(tab)[1..4] == ["1.29 m (129 cm)", "1.4 m", "1.4 m (55 in)"]
@@ -34,7 +31,7 @@ test "the good lines are added, and the refused ones stay in the box" {
   tab.click("Add 4 things")
   expect tab.value(box) == "Name\tHeight\nDev, 1,29 m" and tab.is_focused(box)
   expect tab.is_disabled("Add 0 things") and tab.is_visible("Added 4 things.")
-  expect saved(tab) == [
+  expect saved_additions(tab) == [
     entry("Ava", "129", :centimeter, :person, :red),
     entry("Ben", "1.4", :meter, :person, :orange),
     entry("Cara", "55", :inch, :person, :yellow),
@@ -48,8 +45,7 @@ test "the good lines are added, and the refused ones stay in the box" {
 test "a list that's pasted again is already here, but a twin isn't" {
   set_time_limit(120s)
 
-  tab = open_still()
-  paste_class(tab)
+  tab = open_pasted_class()
   paste(tab, seven_lines)
   expect remarks(tab).count(remark => remark == "already here") == 4
   expect tab.is_visible("0 to add, 4 already here, 2 refused") and tab.is_disabled("Add 0 things")
@@ -78,7 +74,7 @@ test "shapes are guessed, the unit menu serves bare numbers, and an example isn'
   tab.type("Unit", "meters")
   tab.click("Add 4 things")
   expect caption_title(tab) == "Our school bus"
-  expect saved(tab) == [
+  expect saved_additions(tab) == [
     entry("Our school bus", "12", :meter, :bus, :yellow),
     entry("Mount Kenya", "5199", :meter, :mountain, :gray),
     entry("Lee, Ava", "51", :inch, :ball, :orange),
@@ -146,7 +142,7 @@ test "adding ends a tour, and it can all be done by keyboard" {
 fn paste_500_on_a_phone() -> BrowserTab {
   tab = open_still()
   tab.resize(360, 740)
-  paste(tab, List.filled_by(500, i => "Pupil {i + 1}, {i + 121}").join("\n"))
+  paste(tab, pupil_lines(500))
   tab
 }
 

@@ -1,14 +1,17 @@
 import test_tabs { BrowserTab, css, open_tab, wait }
-import ./reading { caption_title, compare_with, figure, open_class, open_still, open_with }
 import ./rules/examples { entry }
+import ./tests/helpers/fixtures { open_class }
+import ./tests/helpers/opening { open_with }
+import ./tests/helpers/reading { caption_title, figure }
+import ./tests/helpers/steps { compare_with }
 
 with test_tabs
 
-fn card(tab: BrowserTab) -> List<Text> {
+fn headings(tab: BrowserTab) -> List<Text> {
   tab.texts(css(".eyebrow, .caption > button, .caption h2"))
 }
 
-fn tour_to_ava() -> BrowserTab {
+fn tour_to_second_stop() -> BrowserTab {
   tab = open_class()
   tab.click("Take the tour")
   tab.click("Next stop")
@@ -16,15 +19,15 @@ fn tour_to_ava() -> BrowserTab {
 }
 
 test "going elsewhere pauses the tour, and its button resumes it at that stop" {
-  tab = tour_to_ava()
+  tab = tour_to_second_stop()
   tab.press("end")
-  expect card(tab) == ["Back to stop 2 of 3", "A patch of the cosmic web"]
+  expect headings(tab) == ["Back to stop 2 of 3", "A patch of the cosmic web"]
   tab.press("left")
-  expect card(tab) == ["Back to stop 2 of 3", "Laniakea"]
+  expect headings(tab) == ["Back to stop 2 of 3", "Laniakea"]
   tab.click("Back to stop 2 of 3")
-  expect card(tab) == ["Stop 2 of 3", "Ava"]
+  expect headings(tab) == ["Stop 2 of 3", "Ava"]
   tab.click("Next stop")
-  expect card(tab) == ["Stop 3 of 3", "Ben"]
+  expect headings(tab) == ["Stop 3 of 3", "Ben"]
 }
 
 type Way = home | button | ruler | wheel | sky | drawing | row
@@ -57,7 +60,7 @@ test "each entry has one stop, whichever way the tour is left, and however often
       wander(tab, way)
       expect caption_title(tab) != way.name
       tab.click("Back to stop {i + 1} of 7")
-      expect card(tab) == ["Stop {i + 1} of 7", way.name]
+      expect headings(tab) == ["Stop {i + 1} of 7", way.name]
     }
 
     tab.press("right")
@@ -67,18 +70,18 @@ test "each entry has one stop, whichever way the tour is left, and however often
 }
 
 test "neither coming back to the stop nor a comparison resumes the tour" {
-  tab = tour_to_ava()
+  tab = tour_to_second_stop()
   tab.click("Go to Ben")
   tab.press("left")
   wait(5s)
-  expect card(tab) == ["Back to stop 2 of 3", "Ava"] and tab.count(css(".copy")) == 0
+  expect headings(tab) == ["Back to stop 2 of 3", "Ava"] and tab.count(css(".copy")) == 0
   compare_with(tab, "whale")
   tab.click("Put them back")
-  expect card(tab) == ["Back to stop 2 of 3", "Ava"]
+  expect headings(tab) == ["Back to stop 2 of 3", "Ava"]
 }
 
 test "whatever ends a tour ends a paused one, and the next starts afresh" {
-  tab = tour_to_ava()
+  tab = tour_to_second_stop()
   tab.press("end")
   match each(0..3) {
     0 => tab.press("escape")
@@ -86,9 +89,9 @@ test "whatever ends a tour ends a paused one, and the next starts afresh" {
     else => tab.click("Remove Ben")
   }
 
-  expect card(tab) == ["A patch of the cosmic web"]
+  expect headings(tab) == ["A patch of the cosmic web"]
   tab.click("Take the tour")
-  expect card(tab)[0].starts_with("Stop 1 of")
+  expect headings(tab)[0].starts_with("Stop 1 of")
 }
 
 test "a comparison doesn't pause the tour, and nor does a zoom that stays with the stop" {
@@ -99,19 +102,19 @@ test "a comparison doesn't pause the tour, and nor does a zoom that stays with t
   tab.press("end")
   tab.click(figure("Ava"))
   tab.click("Put them back")
-  expect card(tab) == ["Stop 1 of 3", "Our goldfish"]
+  expect headings(tab) == ["Stop 1 of 3", "Our goldfish"]
   tab.scroll_by(css("#stage"), 0.0, 20.0)
-  expect card(tab) == ["Stop 1 of 3", "Our goldfish"]
+  expect headings(tab) == ["Stop 1 of 3", "Our goldfish"]
 }
 
 test "the tour's own travel doesn't pause it, but cutting that short does" {
   tab = open_tab("/")
   tab.set_frame_rate(4)
   tab.click("Take the tour")
-  always(() => card(tab) == ["Stop 1 of 3", "A grain of sand"], () => wait(8s))
+  always(() => headings(tab) == ["Stop 1 of 3", "A grain of sand"], () => wait(8s))
   tab.click("Next stop")
   wait(500ms)
   tab.scroll_by(css("#stage"), 0.0, 20.0)
   wait(5s)
-  expect card(tab)[0] == "Back to stop 2 of 3" and caption_title(tab) != "A poodle"
+  expect headings(tab)[0] == "Back to stop 2 of 3" and caption_title(tab) != "A poodle"
 }

@@ -1,12 +1,14 @@
 import test_tabs { BrowserTab, css }
-import ./reading { add, ava, listed, open_class, open_still, open_with, paste }
 import ./rules/examples { entry }
-import ./rules/link { pack }
+import ./tests/helpers/fixtures { ava, open_class }
+import ./tests/helpers/opening { link_with, open_still, open_with }
+import ./tests/helpers/reading { listed, saved_text }
+import ./tests/helpers/steps { add, paste_people, share }
 
 with test_tabs
 
 fn ask_to_replace(tab: BrowserTab) {
-  tab.visit("/#{pack([entry("A bus", "12", :meter, :bus, :yellow), ava])}")
+  tab.visit(link_with([entry("A bus", "12", :meter, :bus, :yellow), ava]))
   tab.click("Replace mine")
 }
 
@@ -63,7 +65,7 @@ test "once a sample has been changed, it asks, and names all that would go" {
 
 test "it names things that were rescued from a damaged save" {
   tab = open_class()
-  tab.store(:local, "roster", tab.stored(:local, "roster")?.replace(`"fish"`, `"seahorse"`))
+  tab.store(:local, "roster", saved_text(tab).replace(`"fish"`, `"seahorse"`))
   tab.reload()
   ask_to_replace(tab)
   expect question(tab) == ["This will remove 1 of your things", "Ben"]
@@ -84,33 +86,28 @@ test "things of one size take the link's order, even if the later one was here a
   lee = entry("Ms Lee", "170", :centimeter, :person, :pink)
   roy = entry("Mr Roy", "1.7", :meter, :person, :teal)
   tab = open_with([roy])
-  tab.visit("/#{pack([lee, roy])}")
+  tab.visit(link_with([lee, roy]))
   tab.click("Replace mine")
   expect listed(tab) == ["Ms Lee", "Mr Roy"]
-}
-
-fn paste_pupils(tab: BrowserTab, lines: Str, button: Str) {
-  paste(tab, lines)
-  tab.type("Shape", "person")
-  tab.click(button)
 }
 
 test "a change goes to its pupil, though Replace mine in another tab has put her after a tie" {
   set_time_limit(120s)
 
   sender = open_still(browser: "sender")
-  paste_pupils(sender, "Dev, 129\nAva, 129", "Add 2 things")
-  sender.click("Share")
-  fragment = sender.value("Link").cut('#').1 else panic("the link has things")
+  paste_people(sender, "Dev, 129\nAva, 129")
+  sender.click("Add 2 things")
+  link = share(sender)
 
   first = open_still()
-  paste_pupils(first, "Ava, 129", "Add 1 thing")
+  paste_people(first, "Ava, 129")
+  first.click("Add 1 thing")
   first.click("Change Ava")
   first.click("orange")
   first.click("Save")
   first.click("Change Ava")
   first.type("Name", "Ava Lee")
-  second = open_still("/#{fragment}")
+  second = open_still(link)
   second.click("Replace mine")
   first.click("Save")
   for tab in [first, second] {
@@ -132,7 +129,7 @@ test "so does a new color, whether its form stayed open or was closed by acciden
   first.click("Change Mr Roy")
   first.click("pink")
   if was_closed { first.press("escape") }
-  open_still("/#{pack([lee, roy])}").click("Replace mine")
+  open_still(link_with([lee, roy])).click("Replace mine")
   if was_closed { first.click("Change Mr Roy") }
   first.click("Save")
   expect listed(first) == ["Ms Lee", "Mr Roy"]

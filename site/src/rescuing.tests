@@ -1,12 +1,10 @@
 import json
 import test_tabs { BrowserTab, css }
-import ./reading { add, listed, open_class }
+import ./tests/helpers/fixtures { open_class }
+import ./tests/helpers/reading { listed, saved_text }
+import ./tests/helpers/steps { add }
 
 with test_tabs
-
-fn saved_text(tab: BrowserTab) -> Text {
-  tab.stored(:local, "roster") else panic("it's been saved")
-}
 
 fn notices(tab: BrowserTab) -> List<Text> { tab.texts(css("aside .alert")) }
 

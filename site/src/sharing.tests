@@ -1,7 +1,8 @@
 import test_tabs { BrowserTab }
-import ./reading { add, listed, open_still }
 import ./rules/examples { entry }
-import ./rules/link { pack }
+import ./tests/helpers/opening { link_with, open_still }
+import ./tests/helpers/reading { listed }
+import ./tests/helpers/steps { add, share }
 
 with test_tabs
 
@@ -10,11 +11,10 @@ fn open_as_student() -> BrowserTab {
   teacher = open_still()
   teacher.click("Remove Our school")
   add(teacher, "Ant", "4", "millimeters")
-  teacher.click("Share")
+  link = share(teacher)
   teacher.click("Copy the link")
-  link = teacher.value("Link")
-  expect teacher.copied() == link
-  open_still(address: "/#{link.cut('#').1 else ""}", browser: "student")
+  expect teacher.copied() == teacher.value("Link")
+  open_still(address: link, browser: "student")
 }
 
 test "a link adds the things that the student doesn't have yet" {
@@ -42,11 +42,11 @@ test "a broken link says so, and changes nothing" {
 
 test "a link brings both of two twins to a student who has one" {
   poodle = entry("A poodle", "75", :centimeter, :dog, :white)
-  student = open_still(address: "/#{pack([poodle, poodle])}")
+  student = open_still(address: link_with([poodle, poodle]))
   student.click(each("Add to mine", "Replace mine"))
   expect listed(student).count(name => name == "A poodle") == 2
 
-  student.visit("/#{pack([poodle])}")
+  student.visit(link_with([poodle]))
   student.click("Replace mine")
   student.click("Remove them")
   expect listed(student) == ["A poodle"]
@@ -60,8 +60,7 @@ test "things of one size keep their order when another is removed, and in a link
   teacher.click("Remove Our school")
   expect listed(teacher) == before[..4]
 
-  teacher.click("Share")
-  student = open_still(address: "/#{teacher.value("Link").cut('#').1 else ""}", browser: "student")
+  student = open_still(address: share(teacher), browser: "student")
   student.click("Replace mine")
   expect listed(student) == before[..4]
 }

@@ -1,14 +1,18 @@
 import test_tabs { BrowserTab, css, open_tab, wait }
-import ./reading { add, caption_title, drawn, figure, listed, open_still }
+import ./tests/helpers/opening { open_still }
+import ./tests/helpers/reading { caption_title, drawn, figure, listed }
+import ./tests/helpers/steps { add }
 
 with test_tabs
 
-fn card(tab: BrowserTab) -> List<Text> { tab.texts(css(".eyebrow, .caption h2, .span-count")) }
+fn stop_and_counts(tab: BrowserTab) -> List<Text> {
+  tab.texts(css(".eyebrow, .caption h2, .span-count"))
+}
 
 test "the tour stops at each addition, and says how many span the next" {
   tab = open_still()
   tab.click("Take the tour")
-  expect card(tab) == [
+  expect stop_and_counts(tab) == [
     "Stop 1 of 3",
     "A grain of sand",
     "It takes 5 of these to span a snowflake.",
@@ -16,7 +20,7 @@ test "the tour stops at each addition, and says how many span the next" {
   ]
 
   tab.click("Next stop")
-  expect card(tab) == [
+  expect stop_and_counts(tab) == [
     "Stop 2 of 3",
     "A poodle",
     "It takes about 2.27 of these to span a grown-up.",
@@ -24,7 +28,7 @@ test "the tour stops at each addition, and says how many span the next" {
   ]
 
   tab.press("right")
-  expect card(tab) == [
+  expect stop_and_counts(tab) == [
     "Stop 3 of 3",
     "Our school",
     "It takes about 1.23 of these to span the Saturn V rocket. The Saturn V rocket is 21 m bigger.",

@@ -1,6 +1,9 @@
 import test_tabs { BrowserTab, becomes_true, css, open_tab, wait }
-import ./reading { add, caption_title, compare_with, drawn, figure, open_with, paste }
 import ./rules/examples { entry }
+import ./tests/helpers/fixtures { pupil_lines }
+import ./tests/helpers/opening { open_with }
+import ./tests/helpers/reading { caption_title, drawn, figure }
+import ./tests/helpers/steps { add, compare_with, paste, paste_people }
 
 with test_tabs
 
@@ -19,8 +22,7 @@ test "with 500 pupils, the tour's first stop and the school's row each take unde
 
   tab = open_tab("/")
   tab.set_frame_rate(4)
-  paste(tab, List.filled_by(500, i => "Pupil {i + 1}, {i + 121}").join("\n"))
-  tab.type("Shape", "person")
+  paste_people(tab, pupil_lines(500))
   tab.click("Add 500 things")
   tab.click("Go to Our school")
   expect becomes_true(1m, () => caption_title(tab) == "Our school")

@@ -1,6 +1,10 @@
 import test_tabs { css, open_tab, wait }
 import ./rules/examples { bare_ladder }
-import ./reading { add, caption_title, drawn, drawn_ratio, expect_drawn_as, figure, open_still }
+import ./tests/helpers/opening { open_still }
+import ./tests/helpers/reading {
+  caption_title, counts, drawn, drawn_ratio, expect_drawn_as, figure,
+}
+import ./tests/helpers/steps { add }
 
 with test_tabs
 
@@ -50,7 +54,7 @@ test "the buttons and the keys climb a rung at a time, and stop at the ends" {
   tab.click("Larger")
   expect caption_title(tab) == "A grown-up"
   expect tab.texts(css(".measure")) == ["1.7 m tall"]
-  expect tab.texts(css(".span-count")) == ["It takes about 2.65 of these to span a car."]
+  expect counts(tab) == ["It takes about 2.65 of these to span a car."]
   tab.press("left")
   tab.press("left")
   expect caption_title(tab) == "A soccer ball"
