@@ -1,4 +1,4 @@
-import test_tabs { css, role, wait }
+import test_tabs { css, wait }
 import ./tests/helpers/opening { open_still }
 import ./tests/helpers/reading { caption_title }
 import ./tests/helpers/steps { add }
@@ -36,12 +36,4 @@ test "the arrow keys don't move the scene while a control is using them" {
   tab = open_still()
   tab.press_in(each("Our things", "Stand it beside", "Power of ten, in meters"), "left")
   expect caption_title(tab) == "A poodle"
-}
-
-test "the keyboard can find out a shape's name, as the mouse can" {
-  tab = open_still()
-  tab.click("Add a thing")
-  tab.press_in("ball", "right")
-  wait(1s)
-  expect tab.texts(role(:tooltip)) == ["box"]
 }

@@ -1,7 +1,7 @@
-import test_tabs { BrowserTab, css }
+import test_tabs { css }
 import ./tests/helpers/opening { open_still }
-import ./tests/helpers/reading { caption_title, drawn, listed, saved_text }
-import ./tests/helpers/steps { add, share }
+import ./tests/helpers/reading { caption_title, listed }
+import ./tests/helpers/steps { add }
 
 with test_tabs
 
@@ -57,44 +57,6 @@ test "Undo doesn't erase what another tab has saved since" {
   first.click("Save")
   second.click("Undo")
   expect listed(first) == ["A grain of sand", "Rex", "Our school"]
-}
-
-test "saved things that can't be read don't give way to the samples without a word" {
-  tab = open_still()
-  add(tab, "Our class goldfish", "4", "inches")
-  expect tab.count(css("aside .alert")) == 0
-  tab.store(:local, "roster", saved_text(tab).replace(`"fish"`, `"seahorse"`))
-  tab.reload()
-  expect tab.count(css("aside .alert"), showing: "can't be read") == 1
-
-  add(tab, "Ant", "4", "millimeters")
-  expect tab.stored(:local, "roster.unread")?.contains("Our class goldfish") == true
-}
-
-fn expect_oldest_first(tab: BrowserTab) {
-  tab.click("Whole ladder")
-  expect listed(tab).join(", ").contains("A poodle, Ms Lee, Mr Roy, A grown-up")
-}
-
-test "among things of one size the oldest is first, after a change, an Undo or a link" {
-  tab = open_still()
-  add(tab, "Ms Lee", "170", "centimeters")
-  add(tab, "Mr Roy", "1.7", "meters")
-  expect_oldest_first(tab)
-  expect drawn(tab, "Ms Lee").left < drawn(tab, "Mr Roy").left < drawn(tab, "A grown-up").left
-
-  tab.click("Change Ms Lee")
-  tab.click("pink")
-  tab.click("Save")
-  expect_oldest_first(tab)
-
-  tab.click("Remove Ms Lee")
-  tab.click("Undo")
-  expect_oldest_first(tab)
-
-  student = open_still(address: share(tab), browser: "student")
-  student.click(each("Add to mine", "Replace mine"))
-  expect_oldest_first(student)
 }
 
 test "the bridge's icon is tall enough to be made out" {

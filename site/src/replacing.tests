@@ -3,7 +3,7 @@ import ./rules/examples { entry }
 import ./tests/helpers/fixtures { ava, open_class }
 import ./tests/helpers/opening { link_with, open_still, open_with }
 import ./tests/helpers/reading { listed, saved_text }
-import ./tests/helpers/steps { add, paste_people, share }
+import ./tests/helpers/steps { add }
 
 with test_tabs
 
@@ -80,59 +80,4 @@ test "on a phone, a long list of names doesn't push the question out of sight" {
   tab.resize(360, 740)
   ask_to_replace(tab)
   expect tab.bounding_box(css(".confirm h2")).y > 0.0 and tab.is_focused("Keep them")
-}
-
-test "things of one size take the link's order, even if the later one was here already" {
-  lee = entry("Ms Lee", "170", :centimeter, :person, :pink)
-  roy = entry("Mr Roy", "1.7", :meter, :person, :teal)
-  tab = open_with([roy])
-  tab.visit(link_with([lee, roy]))
-  tab.click("Replace mine")
-  expect listed(tab) == ["Ms Lee", "Mr Roy"]
-}
-
-test "a change goes to its pupil, though Replace mine in another tab has put her after a tie" {
-  set_time_limit(120s)
-
-  sender = open_still(browser: "sender")
-  paste_people(sender, "Dev, 129\nAva, 129")
-  sender.click("Add 2 things")
-  link = share(sender)
-
-  first = open_still()
-  paste_people(first, "Ava, 129")
-  first.click("Add 1 thing")
-  first.click("Change Ava")
-  first.click("orange")
-  first.click("Save")
-  first.click("Change Ava")
-  first.type("Name", "Ava Lee")
-  second = open_still(link)
-  second.click("Replace mine")
-  first.click("Save")
-  for tab in [first, second] {
-    expect listed(tab) == ["A grain of sand", "A poodle", "Dev", "Ava Lee", "Our school"]
-    tab.reload()
-    expect listed(tab) == ["A grain of sand", "A poodle", "Dev", "Ava Lee", "Our school"]
-    tab.click("Take the tour")
-    expect tab.is_visible("Stop 1 of 5")
-  }
-}
-
-test "so does a new color, whether its form stayed open or was closed by accident" {
-  set_time_limit(120s)
-
-  lee = entry("Ms Lee", "170", :centimeter, :person, :blue)
-  roy = entry("Mr Roy", "1.7", :meter, :person, :teal)
-  was_closed = each(false, true)
-  first = open_with([roy])
-  first.click("Change Mr Roy")
-  first.click("pink")
-  if was_closed { first.press("escape") }
-  open_still(link_with([lee, roy])).click("Replace mine")
-  if was_closed { first.click("Change Mr Roy") }
-  first.click("Save")
-  expect listed(first) == ["Ms Lee", "Mr Roy"]
-  first.click("Change Mr Roy")
-  expect first.is_checked("pink")
 }

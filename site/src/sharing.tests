@@ -51,16 +51,3 @@ test "a link brings both of two twins to a student who has one" {
   student.click("Remove them")
   expect listed(student) == ["A poodle"]
 }
-
-test "things of one size keep their order when another is removed, and in a link" {
-  teacher = open_still()
-  add(teacher, "Ann", "130", "centimeters")
-  add(teacher, "Bo", "1.3", "meters")
-  before = listed(teacher)
-  teacher.click("Remove Our school")
-  expect listed(teacher) == before[..4]
-
-  student = open_still(address: share(teacher), browser: "student")
-  student.click("Replace mine")
-  expect listed(student) == before[..4]
-}

@@ -1,12 +1,26 @@
+// What the browser has saved, and what the page does when that is damaged.
 import json
 import test_tabs { BrowserTab, css }
-import ./tests/helpers/fixtures { open_class }
-import ./tests/helpers/reading { listed, saved_text }
-import ./tests/helpers/steps { add }
+import ./helpers/fixtures { open_class }
+import ./helpers/opening { open_still }
+import ./helpers/reading { listed, saved_text }
+import ./helpers/steps { add }
 
 with test_tabs
 
 fn notices(tab: BrowserTab) -> List<Text> { tab.texts(css("aside .alert")) }
+
+test "saved things that can't be read don't give way to the samples without a word" {
+  tab = open_still()
+  add(tab, "Our class goldfish", "4", "inches")
+  expect tab.count(css("aside .alert")) == 0
+  tab.store(:local, "roster", saved_text(tab).replace(`"fish"`, `"seahorse"`))
+  tab.reload()
+  expect tab.count(css("aside .alert"), showing: "can't be read") == 1
+
+  add(tab, "Ant", "4", "millimeters")
+  expect tab.stored(:local, "roster.unread")?.contains("Our class goldfish") == true
+}
 
 test "a goldfish that can't be read doesn't take Ava and Ben with it" {
   tab = open_class()
