@@ -16,18 +16,6 @@ test "the wheel zooms out smoothly, and sizes stay true on the way" {
   expect before > midway > drawn(tab, "A poodle").size
 }
 
-test "other units change the labels, and move nothing" {
-  tab = open_still()
-  before = drawn(tab, "A poodle")
-  expect tab.texts(css(".label .name")) == ["A grown-up", "A poodle", "A soccer ball", "An apple"]
-  expect tab.texts(css(".label .size")) == ["1.7 m", "75 cm", "22 cm", "8 cm"]
-  tab.type("Show sizes in", "Feet and miles")
-  expect tab.texts(css(".label .size")) == ["5 ft 7 in", "2.46 ft", "8.66 in", "3.15 in"]
-  expect drawn(tab, "A poodle") == before
-  tab.reload()
-  expect tab.texts(css(".label.ours .size")) == ["2.46 ft"]
-}
-
 test "the buttons and the keys climb a rung at a time, and stop at the ends" {
   tab = open_still()
   tab.click("Larger")

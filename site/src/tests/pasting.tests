@@ -1,10 +1,11 @@
+// Pasting a list, and undoing that.
 import test_tabs { BrowserTab, css }
-import ./rules/examples { entry }
-import ./rules/thing { Entry }
-import ./tests/helpers/fixtures { open_pasted_class, pupil_lines, seven_lines }
-import ./tests/helpers/opening { open_still }
-import ./tests/helpers/reading { caption_title, listed, remarks, saved_roster }
-import ./tests/helpers/steps { add, paste, paste_people }
+import ../rules/examples { entry }
+import ../rules/thing { Entry }
+import ./helpers/fixtures { open_pasted_class, pupil_lines, seven_lines }
+import ./helpers/opening { open_still }
+import ./helpers/reading { caption_title, listed, remarks, saved_roster }
+import ./helpers/steps { add, paste, paste_people }
 
 with test_tabs
 

@@ -1,8 +1,9 @@
+// Where a message such as "Removed…" goes.
 import test_tabs { BrowserTab, css, wait }
-import ./rules/examples { entry }
-import ./tests/helpers/opening { open_still, open_with }
-import ./tests/helpers/reading { listed }
-import ./tests/helpers/steps { paste }
+import ../rules/examples { entry }
+import ./helpers/opening { open_still, open_with }
+import ./helpers/reading { listed }
+import ./helpers/steps { paste }
 
 with test_tabs
 

@@ -1,9 +1,38 @@
+// The systems that sizes are shown in, and heights in feet and inches.
 import test_tabs { BrowserTab, css }
-import ./tests/helpers/opening { open_still }
-import ./tests/helpers/reading { drawn_ratio, listed, remarks }
-import ./tests/helpers/steps { compare_with, paste, paste_people, share }
+import ./helpers/opening { open_still }
+import ./helpers/reading { caption_title, drawn, drawn_ratio, listed, remarks }
+import ./helpers/steps { compare_with, paste, paste_people, share }
 
 with test_tabs
+
+test "the lists are in order of size, in every system of units" {
+  tab = open_still()
+  expect listed(tab) == ["A grain of sand", "A poodle", "Our school"]
+  expect tab.texts(css("aside small")) == ["0.5 mm", "75 cm", "90 m"]
+  tab.type("Show sizes in", "Feet and miles")
+  expect tab.texts(css("aside small")) == ["0.0197 in (0.5 mm)", "2.46 ft (75 cm)", "295 ft (90 m)"]
+
+  tab.click("Whole ladder")
+  whole = listed(tab)
+  expect whole.size == 70 and whole[20..23] == ["A tardigrade", "A grain of sand", "A snowflake"]
+  tab.type("Show sizes in", "Powers of ten")
+  expect listed(tab) == whole
+  tab.click("Go to The Milky Way")
+  expect caption_title(tab) == "The Milky Way"
+}
+
+test "other units change the labels, and move nothing" {
+  tab = open_still()
+  before = drawn(tab, "A poodle")
+  expect tab.texts(css(".label .name")) == ["A grown-up", "A poodle", "A soccer ball", "An apple"]
+  expect tab.texts(css(".label .size")) == ["1.7 m", "75 cm", "22 cm", "8 cm"]
+  tab.type("Show sizes in", "Feet and miles")
+  expect tab.texts(css(".label .size")) == ["5 ft 7 in", "2.46 ft", "8.66 in", "3.15 in"]
+  expect drawn(tab, "A poodle") == before
+  tab.reload()
+  expect tab.texts(css(".label.ours .size")) == ["2.46 ft"]
+}
 
 const pupils = "Ava, 129\nBen, 1.4 m\nCara, 4'7\"\nDev, 59.5 in\nEli, 4.5 ft\nLena, 122\nOmar, 127"
 

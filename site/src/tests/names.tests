@@ -1,7 +1,8 @@
+// How a name reads in a sentence.
 import test_tabs { css }
-import ./rules/examples { entry }
-import ./tests/helpers/opening { open_still, open_with }
-import ./tests/helpers/steps { compare_with, fill_in, paste_people }
+import ../rules/examples { entry }
+import ./helpers/opening { open_still, open_with }
+import ./helpers/steps { compare_with, fill_in, paste_people }
 
 with test_tabs
 
