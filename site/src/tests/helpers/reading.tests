@@ -37,6 +37,11 @@ pub fn caption_title(tab: BrowserTab) -> Text { tab.texts(css(".caption h2")).jo
 
 pub fn listed(tab: BrowserTab) -> List<Text> { tab.texts(css("aside li b")) }
 
+// The names of the two things that stand side by side, if there's a comparison.
+pub fn compared(tab: BrowserTab) -> List<Text> {
+  if tab.is_visible("Put them back") { tab.texts(css(".label .name")) } else { [] }
+}
+
 pub fn counts(tab: BrowserTab) -> List<Text> { tab.texts(css(".span-count")) }
 
 // What a pasted list's preview says under each line.

@@ -1,7 +1,8 @@
-import test_tabs { css, open_tab, role, wait }
-import ./tests/helpers/opening { open_still }
-import ./tests/helpers/reading { caption_title, counts, drawn, drawn_ratio, figure }
-import ./tests/helpers/steps { add, compare_with }
+// Standing two things side by side, by a search or a drag.
+import test_tabs { BrowserTab, css, open_tab, role, wait }
+import ./helpers/opening { open_still }
+import ./helpers/reading { caption_title, compared, counts, drawn, drawn_ratio, figure }
+import ./helpers/steps { add, compare_with }
 
 with test_tabs
 
@@ -115,4 +116,50 @@ test "spaces before or after a search make no difference" {
   expect tab.texts(css("[role='listbox'] [role='option']")).first() == "A proton"
   compare_with(tab, " school ")
   expect counts(tab) == ["It takes 120 of these to span our school."]
+}
+
+// Picks up the poodle, and holds it over the grown-up.
+fn lift_poodle(tab: BrowserTab) {
+  tab.hover(figure("A poodle"))
+  tab.pointer_down()
+  tab.hover(figure("A grown-up"))
+}
+
+test "a thing can be dragged from the scene or the list, to the scene or the list" {
+  (from, to, names) = each(
+    (figure("A poodle"), figure("An apple"), "A poodle, An apple"),
+    (figure("An apple"), "Go to Our school", "Our school, An apple"),
+    ("Go to Our school", figure("A grown-up"), "Our school, A grown-up"),
+    ("Go to A grain of sand", "Go to Our school", "Our school, A grain of sand"),
+  )
+
+  tab = open_still()
+  tab.drag(from, to)
+  expect compared(tab).join(", ") == names and tab.count(css(".tag")) == 0
+  tab.click("Go to Our school")
+  expect compared(tab).is_empty() and caption_title(tab) == "Our school"
+}
+
+test "a carried thing keeps its true size, even through a zoom" {
+  tab = open_still()
+  lift_poodle(tab)
+  expect tab.texts(css(".tag span")) == ["Let go to stand it beside a grown-up"]
+  before = tab.bounding_box(css(".carried")).width
+  expect before.is_near(drawn(tab, "A poodle").size, 1.0)
+  tab.press("right")
+  expect tab.bounding_box(css(".carried")).width.is_near(before * 75.0 / 170.0, 1.0)
+}
+
+test "a drag comes to nothing if it's called off, brought back or dropped elsewhere" {
+  tab = open_still()
+  lift_poodle(tab)
+  match each(0..3) {
+    0 => tab.press("escape")
+    1 => tab.hover(figure("A poodle"))
+    else => tab.hover(css("h1"))
+  }
+
+  tab.pointer_up()
+  expect compared(tab).is_empty() and tab.count(css(".tag")) == 0
+  expect caption_title(tab) == "A poodle"
 }

@@ -1,8 +1,9 @@
+// The difference between two things that are near in size, on a card and in the scene.
 import test_tabs { BrowserTab, css, wait }
-import ./tests/helpers/fixtures { open_pasted_class }
-import ./tests/helpers/opening { open_still }
-import ./tests/helpers/reading { counts, drawn }
-import ./tests/helpers/steps { compare_with, paste }
+import ./helpers/fixtures { open_pasted_class }
+import ./helpers/opening { open_still }
+import ./helpers/reading { counts, drawn }
+import ./helpers/steps { compare_with, paste }
 
 with test_tabs
 

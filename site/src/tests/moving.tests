@@ -1,11 +1,89 @@
-import test_tabs { BrowserTab, becomes_true, css, open_tab, wait }
-import ./rules/examples { entry }
-import ./tests/helpers/fixtures { pupil_lines }
-import ./tests/helpers/opening { open_with }
-import ./tests/helpers/reading { caption_title, drawn, figure }
-import ./tests/helpers/steps { add, compare_with, paste, paste_people }
+// Zooming along the ladder, and how long a trip takes.
+import test_tabs { BrowserTab, becomes_true, css, open_blank_tab, open_tab, wait }
+import ../rules/examples { entry }
+import ./helpers/fixtures { pupil_lines }
+import ./helpers/opening { open_still, open_with }
+import ./helpers/reading { caption_title, compared, counts, drawn, drawn_ratio, figure }
+import ./helpers/steps { add, compare_with, paste, paste_people }
 
 with test_tabs
+
+test "the wheel zooms out smoothly, and sizes stay true on the way" {
+  tab = open_tab("/")
+  before = drawn(tab, "A poodle").size
+  tab.scroll_by(css("#stage"), 0.0, 300.0)
+  wait(80ms)
+  midway = drawn(tab, "A poodle").size
+  expect drawn_ratio(tab, "A grown-up", "A poodle").is_near(170.0 / 75.0, 1e-6)
+  wait(1s)
+  expect before > midway > drawn(tab, "A poodle").size
+}
+
+test "the buttons and the keys climb a rung at a time, and stop at the ends" {
+  tab = open_still()
+  tab.click("Larger")
+  expect caption_title(tab) == "A grown-up"
+  expect tab.texts(css(".measure")) == ["1.7 m tall"]
+  expect counts(tab) == ["It takes about 2.65 of these to span a car."]
+  tab.press("left")
+  tab.press("left")
+  expect caption_title(tab) == "A soccer ball"
+  tab.press("home")
+  tab.click("Smaller")
+  expect caption_title(tab) == "A proton"
+  tab.press("end")
+  tab.press("right")
+  expect caption_title(tab) == "A patch of the cosmic web"
+  expect tab.count(css(".span-count")) == 0
+}
+
+test "the ruler goes to a power of ten, and a click goes to a thing" {
+  tab = open_still()
+  tab.type("Power of ten, in meters", "7")
+  expect caption_title(tab) == "The Earth"
+  tab.click(figure("The Moon"))
+  expect caption_title(tab) == "The Moon"
+  expect tab.value("Power of ten, in meters") == "6.5"
+}
+
+test "the ruler marks an addition at its power of ten" {
+  tab = open_still()
+  add(tab, "Trip", "100", "kilometers")
+  expect tab.count(css("nav circle.ours")) == 4
+  (track, mark) = (tab.bounding_box(css(".track")), tab.bounding_boxes(css("nav circle.ours"))[3])
+  expect (mark.x + mark.width / 2.0).is_near(track.x + track.width / 2.0, 0.5)
+}
+
+test "dragging the sky moves along the ladder" {
+  tab = open_still()
+  tab.point_at(css("#stage"), 650.0, 280.0)
+  tab.pointer_down()
+  tab.point_at(css("#stage"), 320.0, 280.0)
+  tab.pointer_up()
+  expect caption_title(tab) == "A grown-up" and compared(tab).is_empty()
+}
+
+test "a pinch that starts on a thing zooms, and doesn't carry it" {
+  tab = open_blank_tab()
+  tab.add_touch_screen()
+  tab.set_reduced_motion(true)
+  tab.visit("/")
+  before = drawn(tab, "A poodle")
+  (x, y) = (before.left + before.size / 2.0, before.top + before.size / 2.0)
+  tab.finger_down(css("#stage"), x, y)
+  tab.finger_down(css("#stage"), x, y - 100.0, finger: 2)
+  tab.finger_move(css("#stage"), x, y + 50.0)
+  tab.finger_move(css("#stage"), x, y - 150.0, finger: 2)
+  expect tab.count(css(".tag")) == 0
+  tab.cancel_touch()
+  expect drawn(tab, "A poodle").size > 1.5 * before.size
+}
+
+test "the arrow keys don't move the scene while a control is using them" {
+  tab = open_still()
+  tab.press_in(each("Our things", "Stand it beside", "Power of ten, in meters"), "left")
+  expect caption_title(tab) == "A poodle"
+}
 
 fn is_in_scene(tab: BrowserTab, name: Str) -> Bool { tab.count(figure(name)) == 1 }
 
