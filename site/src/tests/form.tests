@@ -38,6 +38,20 @@ test "each mistake is explained, and adds nothing" {
   expect listed(tab).size == 3
 }
 
+test "the preview names the neighbors at either end of the ladder, and none beyond it" {
+  tab = open_still()
+  tab.click("Add a thing")
+  expect tab.texts(css("figcaption")) == ["Type its size to see what it will stand beside."]
+  for (size, sentence) in [
+    ("1 fm", "It will stand beside a proton."),
+    ("1e25 m", "It will stand between Laniakea and a patch of the cosmic web."),
+    ("2e25 m", "Type its size to see what it will stand beside."),
+  ] {
+    tab.type("Longest side", size)
+    expect tab.texts(css("figcaption")) == [sentence]
+  }
+}
+
 test "the form's preview is at true scale too" {
   tab = open_still()
   tab.click("Add a thing")

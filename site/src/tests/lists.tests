@@ -24,6 +24,18 @@ test "once everything is removed, it stays removed" {
   expect listed(tab).is_empty() and tab.has_text(css("aside"), "Nothing yet")
 }
 
+test "the spare examples stay out after a reload, and can't be searched for" {
+  tab = open_still()
+  tab.click("Whole ladder")
+  expect listed(tab).size == 70
+  tab.click("Examples only in empty stretches")
+  tab.reload()
+  tab.click("Whole ladder")
+  expect tab.is_checked("Examples only in empty stretches") and listed(tab).size == 54
+  tab.type("Stand it beside", "soccer")
+  expect tab.is_visible("Nothing on the ladder has that name.")
+}
+
 test "an example comes back to fill the stretch that a removed thing leaves" {
   tab = open_still()
   add(tab, "Field trip", "200", "kilometers")

@@ -4,7 +4,7 @@ import ../rules/draft { offers }
 import ../rules/examples { bare_ladder }
 import ./helpers/opening { open_still }
 import ./helpers/reading { caption_title, drawn, drawn_ratio, expect_drawn_as, figure }
-import ./helpers/steps { add, compare_with }
+import ./helpers/steps { add, compare_with, paste_people }
 
 with test_tabs
 
@@ -73,6 +73,17 @@ test "the scale bar is as long as it says" {
   expect tab.texts(css(".scale-bar text")) == ["20 cm"]
   bar = tab.bounding_box(css(".scale-bar path"))
   expect bar.width.is_near(drawn(tab, "A poodle").size * 20.0 / 75.0, 0.1)
+}
+
+test "a label cuts a long name short, and shorter on a phone, but the card has all of it" {
+  tab = open_still()
+  tab.resize(1280, 800)
+  paste_people(tab, "Maximiliana Featherstonehaugh-Smith, 129")
+  tab.click("Add 1 thing")
+  expect tab.texts(css(".label .name")).has("Maximiliana Featherstonehaugh-…")
+  tab.resize(360, 740)
+  expect tab.texts(css(".label .name")).has("Maximiliana Feat…")
+  expect caption_title(tab) == "Maximiliana Featherstonehaugh-Smith"
 }
 
 // On a phone, five children of one height stand closer together than their names are wide.

@@ -8,6 +8,17 @@ import ./helpers/steps { add, share }
 
 with test_tabs
 
+test "there's no link without things, and a link's text is just this" {
+  tab = open_still()
+  for name in listed(tab) { tab.click("Remove {name}") }
+  expect tab.is_disabled("Share")
+  add(tab, "Ant", "4 mm", "centimeters")
+  expect share(tab)
+    == "/#things=W3sibmFtZSI6IkFudCIsIm1lYXN1cmUiOnsiYW1vdW50Ijp7ImRpZ2l0cyI6NCwiZXhwb25lbnQiOjB9LCJ1bml0IjoibWlsbGltZXRlciJ9LCJzaGFwZSI6ImJ1ZyIsImNvbG9yIjoiZ3JlZW4ifV0"
+  tab.click("Copy the link")
+  expect tab.is_visible("Copied.")
+}
+
 // A teacher swaps the school for an ant, and a student opens her link.
 fn open_as_student() -> BrowserTab {
   teacher = open_still()

@@ -4,7 +4,7 @@ import ../rules/examples { entry }
 import ./helpers/fixtures { open_class }
 import ./helpers/opening { open_still, open_with }
 import ./helpers/reading { caption_title, drawn, figure, listed }
-import ./helpers/steps { add, compare_with }
+import ./helpers/steps { add, compare_with, paste_people }
 
 with test_tabs
 
@@ -38,6 +38,18 @@ test "the tour stops at each addition, and says how many span the next" {
   ]
   tab.click("Finish")
   expect tab.is_visible("Take the tour")
+}
+
+// This is README.md's example.
+test "a pasted class is toured among the samples" {
+  tab = open_still()
+  paste_people(tab, "Ava, 129\nBen, 1.4 m\nCara, 4 ft 7 in")
+  expect tab.is_visible("3 to add, 0 already here, 0 refused")
+  tab.click("Add 3 things")
+  tab.click("Take the tour")
+  for _ in 0..2 { tab.click("Next stop") }
+  expect stop_and_counts(tab)
+    == ["Stop 3 of 6", "Ava", "It takes about 1.08 of these to span Cara. Cara is 10.7 cm taller."]
 }
 
 test "ties and the ends of the ladder each get one stop" {

@@ -53,6 +53,33 @@ test "any other size is refused, with what would work" {
   expect listed(tab).size == 3
 }
 
+test "each reason for a refusal has just these words" {
+  refusals: List<(Text, Text)> = [
+    (", 129", "Give it a name."),
+    ("{"n".repeat(41)}, 129", "Keep the name to 40 characters."),
+    ("Ava 129", "Put a comma, a colon or a tab between the name and the size, as in Ava, 129."),
+    (
+      "A, 1,5",
+      "Give the size as a plain number such as 1.29 or 1,200, or like 3 1/2 in, 4 ft 7 in, 2.5 million km or 3 x 10^8 m.",
+    ),
+    ("B, 0", "The size has to be more than zero."),
+    ("C, 1234567890123456 nm", "Round the size to 15 digits or fewer."),
+    ("D, 1/3", "That fraction has no exact decimal of up to 15 figures, so give one such as 0.33."),
+    (
+      "E, 3 cms",
+      "Use a unit such as mm, cm, m, km, in, ft, mi or light-years, with nothing after it.",
+    ),
+    ("F, 4 ft 12 in", "Give whole feet and under 12 inches, such as 4 ft 7 in or 4'7\"."),
+    ("I, 1e-70", "That's below the ladder, which starts at 1 femtometer, about half a proton."),
+    ("J, 1e70", "That's above the ladder, which ends at 10²⁵ meters, about a billion light-years."),
+  ]
+
+  tab = open_still()
+  paste_people(tab, refusals.map(((line, _)) => line).join("\n"))
+  expect tab.is_visible("0 to add, 0 already here, 11 refused")
+  expect remarks(tab) == refusals.map(((_, reason)) => reason)
+}
+
 const ways_to_write = "or like 3 1/2 in, 4 ft 7 in, 2.5 million km or 3 x 10^8 m."
 
 fn expect_refused(sizes: [Str], reason: Str) {
