@@ -1,7 +1,7 @@
 // A pasted list, with one thing on each line.
 import ./draft { Draft, Problem }
 import ./length { Length, Unit }
-import ./roster { Original, Roster }
+import ./roster { Snapshot, Roster }
 import ./shapes { Color, Shape }
 import ./thing { Entry }
 
@@ -135,7 +135,7 @@ fn refused_text(lines: [Line]) -> Text {
 }
 
 // `left_over` has the lines that stay in the box.
-pub data Outcome { added: List<Original>, left_over: Text }
+pub data Outcome { added: List<Snapshot>, left_over: Text }
 
 // The lines are judged afresh, since another tab may have changed the roster since the preview.
 pub fn Paste.add_to(self, edit roster: Roster) -> Outcome {

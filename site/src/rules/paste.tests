@@ -127,7 +127,7 @@ test "Undo removes just what was added and hasn't changed, whatever else has hap
       :change(pick) => if not numbers.is_empty() {
         number = numbers[Int(pick) % numbers.size]
         entry = copy roster.entries[number]
-        spared.push(roster.save(Original { number, entry }, Entry { ..entry, color: :white }))
+        spared.push(roster.save(Snapshot { number, entry }, Entry { ..entry, color: :white }))
       }
       :remove(pick) => if not numbers.is_empty() {
         _ = roster.remove(numbers[Int(pick) % numbers.size])

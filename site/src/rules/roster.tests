@@ -15,7 +15,7 @@ test "after any edits, the ladder has just the entries that a plain list has" (s
       :add(yards) => kept.push((roster.save(none, box_of(yards)), box_of(yards)))
       :change(pick, yards) => if not kept.is_empty() {
         edit row = kept[Int(pick) % kept.size]
-        expect roster.save(Original { number: row.0, entry: row.1 }, box_of(yards)) == row.0
+        expect roster.save(Snapshot { number: row.0, entry: row.1 }, box_of(yards)) == row.0
         row.1 = box_of(yards)
       }
       :remove(pick) => if not kept.is_empty() {
@@ -103,7 +103,7 @@ test "whatever another tab has done, a change alters that one thing, just where 
   var roster = roster_of(ours)
   if ours.is_empty() { return }
   thing = roster.things()[Int(pick) % ours.size]
-  opened = Original { number: thing.id.number(), entry: thing.entry }
+  opened = Snapshot { number: thing.id.number(), entry: thing.entry }
   for meddling in meddlings {
     match meddling {
       :replace(theirs) => {

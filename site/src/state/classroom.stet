@@ -5,7 +5,7 @@ import ../rules/examples { bare_ladder, entry }
 import ../rules/ladder { Ladder }
 import ../rules/paste { Outcome, Paste }
 import ../rules/rescue { rescue }
-import ../rules/roster { Original, Roster }
+import ../rules/roster { Snapshot, Roster }
 import ../rules/thing { Entry, Id }
 import ../rules/wording { mid_sentence }
 
@@ -62,12 +62,12 @@ fn first_roster() -> Roster {
 }
 
 // Saves the entry under its original's number, or else under a new one, and returns that.
-pub fn save(original: Original?, typed: Entry) -> Int {
+pub fn save(original: Snapshot?, typed: Entry) -> Int {
   change(roster => roster.save(original, typed))
 }
 
 // The ladder as it would be after that save, and the entry's id there.
-pub fn try_out(original: Original?, typed: Entry) -> (Ladder, Id) {
+pub fn try_out(original: Snapshot?, typed: Entry) -> (Ladder, Id) {
   var trial = copy @current
   id = Id.addition(trial.save(original, typed))
   (ladder_for(trial), id)
@@ -75,10 +75,10 @@ pub fn try_out(original: Original?, typed: Entry) -> (Ladder, Id) {
 
 pub fn remove(number: Int) {
   entry = change(roster => roster.remove(number)) else return
-  offer_undo([Original { number, entry }])
+  offer_undo([Snapshot { number, entry }])
 }
 
-action offer_undo(removed: List<Original>) {
+action offer_undo(removed: List<Snapshot>) {
   overlap if running
 
   first = removed.first() else return
@@ -96,7 +96,7 @@ pub fn paste(pasted: Paste) -> Outcome {
   outcome
 }
 
-action announce(added: List<Original>) {
+action announce(added: List<Snapshot>) {
   overlap if running
 
   // Another tab can get in between the preview and the click.
@@ -109,17 +109,17 @@ action announce(added: List<Original>) {
 pub fn receive(shared: List<Entry>) { change(roster => roster.receive(shared)) }
 
 // The entries that would give way to these, in the order of the list.
-pub fn surplus(shared: [Entry]) -> List<Original> {
+pub fn surplus(shared: [Entry]) -> List<Snapshot> {
   @current.surplus(shared).sorted_by(ours => {
     @ladder.rung_of(:addition(ours.number)) else panic("each entry is on the ladder")
   })
 }
 
-pub fn is_untouched_sample(ours: Original) -> Bool {
+pub fn is_untouched_sample(ours: Snapshot) -> Bool {
   first_roster().entries.get(ours.number) == ours.entry
 }
 
-pub fn replace(named: List<Original>, shared: List<Entry>) {
+pub fn replace(named: List<Snapshot>, shared: List<Entry>) {
   offer_undo(change(roster => {
     removed = roster.replace(named, shared)
     roster.follow_order(shared)

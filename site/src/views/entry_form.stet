@@ -3,7 +3,7 @@ import widgets/dialog
 import ../art/figures { Thumbnail }
 import ../rules/draft { Draft, Problem, offers }
 import ../rules/length { Unit }
-import ../rules/roster { Original }
+import ../rules/roster { Snapshot }
 import ../rules/shapes { Color }
 import ../rules/thing { Entry }
 import ../state/classroom
@@ -15,10 +15,10 @@ var typed = Draft {}
 var has_tried = false
 
 // The entry that's being changed, or none for a new one.
-var editing: Original? = none
+var editing: Snapshot? = none
 
 // A stray click can close the dialog, so each half-typed form waits here, by its entry's number.
-var unfinished = Map<Int?, (Original?, Draft)>()
+var unfinished = Map<Int?, (Snapshot?, Draft)>()
 
 live problem = if @has_tried { problem_with(@typed) } else { none }
 
@@ -29,15 +29,15 @@ fn problem_with(unchecked: Draft) -> Problem? {
 
 pub fn open_new() { open(none) }
 
-pub fn open_existing(number: Int, entry: Entry) { open(Original { number, entry }) }
+pub fn open_existing(number: Int, entry: Entry) { open(Snapshot { number, entry }) }
 
-fn open(original: Original?) {
+fn open(original: Snapshot?) {
   (@editing, @typed) =
     @unfinished.swap_remove(original?.number) else (original, untouched(original))
   (@is_open, @has_tried) = (true, false)
 }
 
-fn untouched(original: Original?) -> Draft {
+fn untouched(original: Snapshot?) -> Draft {
   if original is some(opened) { Draft.of(opened.entry) } else { Draft {} }
 }
 

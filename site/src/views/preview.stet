@@ -2,7 +2,7 @@
 import ../art/figures { Figure }
 import ../rules/draft { Draft }
 import ../rules/lineup { line_up }
-import ../rules/roster { Original }
+import ../rules/roster { Snapshot }
 import ../rules/thing { Entry, Thing }
 import ../rules/wording { mid_sentence }
 import ../state/classroom
@@ -10,7 +10,7 @@ import ../state/classroom
 data Company { things: List<Thing>, sentence: Text }
 
 // Returns none until the draft has a size that's on the ladder.
-fn company_of(typed: Draft, replaces: Original?) -> Company? {
+fn company_of(typed: Draft, replaces: Snapshot?) -> Company? {
   measure = typed.measure() catch _ { return none }
   entry = Entry { name: "It", measure, shape: typed.shape(), color: typed.color() }
   (ladder, id) = classroom.try_out(replaces, entry)
@@ -21,7 +21,7 @@ fn company_of(typed: Draft, replaces: Original?) -> Company? {
   Company { things, sentence: "It will stand {place} {names.join(" and ")}." }
 }
 
-pub view Preview(typed: Draft, replaces: Original?) {
+pub view Preview(typed: Draft, replaces: Snapshot?) {
   <figure>
     if company_of(typed, replaces) is some(company) {
       <Group things={company.things}/>
