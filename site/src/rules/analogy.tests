@@ -1,21 +1,21 @@
 import ./examples { bare_ladder, entry }
-import ./helpers { length_of }
+import ./helpers { length_of, numbered }
 
 test "a hill that would be 8,846 m isn't said to be more than Everest" {
-  bead = Thing(:addition(1), entry("A bead", "1", :millimeter, :ball, :red))
-  hill = Thing(:addition(2), entry("Our hill", "884.6", :meter, :mountain, :gray))
+  bead = numbered(1, entry("A bead", "1", :millimeter, :ball, :red))
+  hill = numbered(2, entry("Our hill", "884.6", :meter, :mountain, :gray))
   expect pea_analogy(bead, hill, bare_ladder(), :metric)
     == "If a bead were the size of a pea, our hill would measure 8.85 km. That's about the size of Mount Everest."
 }
 
 // How the sentence ends for a whole that scales to this many centimeters, among these other things.
 fn ending(centimeters: Str, others: [(Str, Str)] = []) -> Text {
-  bead = Thing(:addition(1), entry("A bead", "1", :millimeter, :ball, :red))
-  whole = Thing(:addition(2), entry("It", centimeters, :millimeter, :box, :red))
+  bead = numbered(1, entry("A bead", "1", :millimeter, :ball, :red))
+  whole = numbered(2, entry("It", centimeters, :millimeter, :box, :red))
   var ladder = bare_ladder()
   ladder.insert_all([bead, whole])
   for i, (name, size) in others {
-    ladder.insert(Thing(:addition(3 + i), entry(name, size, :centimeter, :box, :red)))
+    ladder.insert(numbered(3 + i, entry(name, size, :centimeter, :box, :red)))
   }
 
   pea_analogy(bead, whole, ladder, :metric)?.cut_text("That's ").1 else "nothing"
@@ -42,15 +42,15 @@ test "neither of the two is named, even if it's the nearest" {
   expect sentence?.ends_with("That's more than Laniakea.") == true
 
   car = rungs.first_where(rung => rung.entry.name == "A car") else panic("it's an example")
-  road = Thing(:addition(1), entry("A road", "2,025", :meter, :box, :gray))
+  road = numbered(1, entry("A road", "2,025", :meter, :box, :gray))
   expect pea_analogy(car, road, bare_ladder(), :metric)
       ?.ends_with("4.5 m. That's more than a grown-up.")
     == true
 }
 
 test "21.25 cm is given as 8.37 inches, and not as 21.3 cm would be" {
-  apple = Thing(:addition(1), entry("An apple", "8", :centimeter, :apple, :red))
-  teacher = Thing(:addition(2), entry("Ms Lee", "1.7", :meter, :person, :red))
+  apple = numbered(1, entry("An apple", "8", :centimeter, :apple, :red))
+  teacher = numbered(2, entry("Ms Lee", "1.7", :meter, :person, :red))
   expect pea_analogy(apple, teacher, bare_ladder(), :imperial)
     == "If an apple were the size of a pea, Ms Lee would measure 8.37 in. That's about the size of a soccer ball."
 }
@@ -65,8 +65,8 @@ test "the size that it gives is what a thing of just that size is labeled" (
   power: Power,
   system: System,
 ) {
-  part = Thing(:addition(1), entry("This", "{nanometers}", :nanometer, :box, :red))
-  whole = Thing(:addition(2), entry("That", "{nanometers * count}e{power}", :nanometer, :box, :red))
+  part = numbered(1, entry("This", "{nanometers}", :nanometer, :box, :red))
+  whole = numbered(2, entry("That", "{nanometers * count}e{power}", :nanometer, :box, :red))
   label = size_text(length_of("{count}e{power}", :centimeter), system)
   expect pea_analogy(part, whole, bare_ladder(), system)?.contains("measure {label}. ") == true
 }

@@ -1,6 +1,6 @@
 import ./examples { bare_ladder, entry }
+import ./helpers { numbered }
 import ./lineup { line_up, position_of, power_at }
-import ./thing { Thing }
 
 const screen = Viewport.of(1000.0, 576.0) else panic("it holds the scene")
 
@@ -23,7 +23,7 @@ test "the view never jumps as it passes a rung" {
 }
 
 test "between things of one size, the view slides without zooming" {
-  twin = Thing(:addition(1), entry("Twin", "1", :meter, :box, :red))
+  twin = numbered(1, entry("Twin", "1", :meter, :box, :red))
   places = line_up([twin, twin])
   halfway = along(places.map(place => close_up(place, screen)), 0.5)
   expect halfway.center.is_near(1.175, 1e-9) and halfway.pixels_per_meter == 210.0
@@ -50,15 +50,15 @@ test "a power of ten leads to the position that has it" {
 }
 
 test "a wide shot of twins has room for one on top of the other" {
-  twin = Thing(:addition(1), entry("Twin", "1", :meter, :box, :red))
+  twin = numbered(1, entry("Twin", "1", :meter, :box, :red))
   places = line_up([twin, twin])
   bounds = wide_shot(places[0], places[1], screen).project(places[1], screen)
   expect bounds.top - bounds.size > 0.0 and bounds.right < screen.width
 }
 
 test "a place is as wide and as tall as its shape" {
-  child = Thing(:addition(1), entry("Child", "1", :meter, :person, :red))
-  bus = Thing(:addition(2), entry("Bus", "10", :meter, :bus, :red))
+  child = numbered(1, entry("Child", "1", :meter, :person, :red))
+  bus = numbered(2, entry("Bus", "10", :meter, :bus, :red))
   expect line_up([child, bus]).map(place => (place.width, place.height))
     == [(0.34, 1.0), (10.0, 2.8)]
 }

@@ -1,10 +1,10 @@
 import ./examples { entry }
-import ./helpers { length_of }
+import ./helpers { length_of, numbered }
 import ./length { Unit }
 import ./shapes { Shape }
 
 fn thing(number: Str, unit: Unit, shape: Shape = :person) -> Thing {
-  Thing(:addition(1), entry("It", number, unit, shape, :red))
+  numbered(1, entry("It", number, unit, shape, :red))
 }
 
 test "a difference is given from just over the same size to just under 1.5 times it" {

@@ -13,7 +13,7 @@ pub fn entry(name: Str, number: Str, unit: Unit, shape: Shape, color: Color) -> 
 
 // The ladder before anything has been added to it.
 pub fn bare_ladder() -> Ladder {
-  things = List.filled_by(catalog.size, i => Thing(:example(i), catalog[i].0, fact: catalog[i].1))
+  things = List.filled_by(catalog.size, i => Thing.example(i, catalog[i].0, catalog[i].1))
   Ladder.of(things) else panic("the examples are out of order, or leave a stretch empty")
 }
 

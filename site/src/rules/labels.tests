@@ -1,8 +1,8 @@
 import ./camera { Viewport, along, close_up }
 import ./examples { entry }
+import ./helpers { numbered }
 import ./lineup { line_up }
 import ./shapes { Shape }
-import ./thing { Thing }
 
 test "labels make way for each other, and specks have none" {
   boxes = [(380.0, 2.0), (400.0, 20.0), (430.0, 40.0), (600.0, 5000.0), (7000.0, 9000.0)].map(
@@ -23,7 +23,7 @@ type Crowd = List<(Decimeters, Shape, LabelWidth)> where it.size > 0
 fn labels_at(crowd: Crowd, screen_width: ScreenWidth, position: F64) -> List<Label> {
   sorted = crowd.sorted_by(member => member.0)
   places = line_up(sorted.map(((size, shape, _)) => {
-    Thing(:addition(0), entry("It", "{size}e-1", :meter, shape, :red))
+    numbered(0, entry("It", "{size}e-1", :meter, shape, :red))
   }))
 
   viewport = Viewport.of(F64(screen_width), 340.0) else panic("it holds the scene")

@@ -14,8 +14,8 @@ pub type Ladder { pub readonly rungs: List<Thing> }
   claim every i in 1..@rungs.size { @rungs[i - 1].length.value() <= @rungs[i].length.value() }
   // All that stands before an entry of its own size is another entry, which is no newer.
   claim every i in 1..@rungs.size {
-    if @rungs[i - 1].length.value() == @rungs[i].length.value() and @rungs[i].id is :addition(_) {
-      @rungs[i - 1].id is :addition(_) and @rungs[i - 1].rank <= @rungs[i].rank
+    if @rungs[i - 1].length.value() == @rungs[i].length.value() and @rungs[i].rank is some(rank) {
+      @rungs[i - 1].rank is some(earlier) and earlier <= rank
     }
   }
   // No stretch of more than a power of ten is empty, between two rungs or at either end.

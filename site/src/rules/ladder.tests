@@ -1,8 +1,9 @@
 import ./examples { bare_ladder, entry }
+import ./helpers { numbered }
 import ./length { Unit }
 
 fn addition(name: Str, number: Str, unit: Unit) -> Thing {
-  Thing(:addition(0), entry(name, number, unit, :box, :red))
+  numbered(0, entry(name, number, unit, :box, :red))
 }
 
 fn names(things: [Thing]) -> Text { things.map(thing => thing.entry.name).join(", ") }

@@ -135,7 +135,7 @@ test "Undo removes just what was added and hasn't changed, whatever else has hap
     }
   }
 
-  expected = roster.things().filter(thing => spared.has(thing.id.number()))
+  expected = roster.things().filter(thing => thing.id is :addition(number) and spared.has(number))
   roster.withdraw(added)
   expect roster.things() == expected
 }

@@ -79,7 +79,7 @@ test "ties keep a link's order in a damaged save, and a new one comes after them
   ) else panic("there are three")
   var roster = Roster()
   _ = roster.add_all([ava, dev, entry("Our goldfish", "4", :inch, :fish, :red)])
-  roster.follow_order([dev, ava])
+  _ = roster.replace([], [dev, ava])
   text = json.encode(roster)
   damaged = each(json.pretty(text).replace(`"fish"`, `"seahorse"`), text[..text.size - 40])
   roster = rescue(damaged)?.roster else panic("two can be read")

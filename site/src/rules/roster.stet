@@ -12,6 +12,7 @@ pub type Roster {
   // are saved first, so that a save that's cut short still has them.
   ranks: Map<Int, Int> = Map(),
   pub readonly entries: Map<Int, Entry>,
+  // This gives out ranks as well as numbers, so that each is newer than all that came before it.
   next_number: Int,
 }
   claim every number, _ in @entries { number < @next_number }
@@ -23,16 +24,27 @@ pub type Roster {
     every number, _ in old @entries { @entries.has(number) }
   }
   // Nothing but a link's order makes an entry newer.
-  claim every method except [follow_order, renew] { @ranks == old @ranks }
+  claim every method except [replace, follow_order, rank_as_newest] { @ranks == old @ranks }
 
 pub Roster is Json
 
 pub fn Roster.new() -> Roster { Roster { entries: Map(), next_number: 1 } }
 
-// Entries of one size stand in the order of their ranks, and the lowest counts as the oldest.
+// Entries of one size stand in the order of their ranks, and the lowest counts as the oldest. An
+// entry's rank is its number, until a link's order changes it.
 pub fn Roster.rank(self, number: Int) -> Int { @ranks.get(number) else number }
 
-fn Roster.oldest_first(self) -> List<Int> { @entries.keys().sorted_by(number => @rank(number)) }
+// The entries' numbers, by rank. The Map's own order won't do, since a removal shuffles it.
+fn Roster.oldest_first(self) -> List<Int> {
+  claim every number: Int { result.count_of(number) == if @entries.has(number) { 1 } else { 0 } }
+
+  @entries.keys().sorted_by(number => @rank(number))
+}
+
+fn Roster.take_number_or_rank(edit self) -> Int {
+  @next_number += 1
+  @next_number - 1
+}
 
 // No other entry has been added, changed or lost.
 spec fn differs_only_at(now: Roster, before: Roster, number: Int) -> Bool {
@@ -47,9 +59,9 @@ pub fn Roster.add(edit self, entry: Entry) -> ignorable Int {
   claim every other, _ in old @entries { @rank(other) < @rank(result) }
   claim differs_only_at(self, old self, result)
 
-  @entries[@next_number] = entry
-  @next_number += 1
-  @next_number - 1
+  number = @take_number_or_rank()
+  @entries[number] = entry
+  number
 }
 
 fn Roster.put(edit self, number: Int, entry: Entry) {

@@ -80,7 +80,6 @@ test "after replacing, things stand just as they do for the sender" (ours: Pupil
   var roster = roster_of(ours)
   shared = roster_of(theirs).things().map(thing => thing.entry)
   _ = roster.replace(roster.surplus(shared), shared)
-  roster.follow_order(shared)
   expect standing(roster) == standing(roster_of(theirs))
 
   // A reload keeps that order, and so does a link that's made from here.
@@ -103,13 +102,13 @@ test "whatever another tab has done, a change alters that one thing, just where 
   var roster = roster_of(ours)
   if ours.is_empty() { return }
   thing = roster.things()[Int(pick) % ours.size]
-  opened = Snapshot { number: thing.id.number(), entry: thing.entry }
+  :addition(opened_number) = thing.id else panic("it's an entry")
+  opened = Snapshot { number: opened_number, entry: thing.entry }
   for meddling in meddlings {
     match meddling {
       :replace(theirs) => {
         shared = standing(roster_of(theirs))
         _ = roster.replace(roster.surplus(shared).filter(named => named != opened), shared)
-        roster.follow_order(shared)
       }
       :receive(theirs) => roster.receive(standing(roster_of(theirs)))
       :remove_and_undo(which) => {

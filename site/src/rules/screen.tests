@@ -1,5 +1,6 @@
 import ./camera { close_up, wide_shot }
 import ./examples { entry }
+import ./helpers { numbered }
 import ./shapes { Percent, Shape }
 
 type Tenths = Int where 10 <= it <= 100
@@ -7,7 +8,7 @@ type Power = Int where -15 <= it <= 24
 type Pixels = Int where 100 <= it <= 8000
 
 fn thing_of(tenths: Tenths, power: Power, shape: Shape) -> Thing {
-  Thing(:addition(0), entry("It", "{tenths}e{power - 1}", :meter, shape, :red))
+  numbered(0, entry("It", "{tenths}e{power - 1}", :meter, shape, :red))
 }
 
 fn stage_of(width: Pixels, height: Pixels) -> Viewport {

@@ -39,26 +39,26 @@ pub Entry is Json
 
 pub type Id = example(Int) | addition(Int)
 
-pub fn Id.number(self) -> Int {
-  match self {
-    :example(number) | :addition(number) => number
-  }
-}
-
 pub type Thing {
   pub readonly id: Id,
   pub readonly entry: Entry,
   pub readonly length: Length,
   pub readonly fact: Text,
-  // Among entries of one size, the lowest is the oldest.
-  pub readonly rank: Int,
+  // Among entries of one size, the lowest is the oldest. An example has none.
+  pub readonly rank: Int?,
 }
+  claim (@rank is none) == (@id is :example(_))
   claim @length.value() == @entry.measure.value()
   claim is_in_reach(@length)
 
-pub fn Thing.new(id: Id, take entry: Entry, fact: Str = "", rank: Int? = none) -> Thing {
+pub fn Thing.example(index: Int, take entry: Entry, fact: Str) -> Thing {
   length = entry.measure.length()
-  Thing { id, entry, length, fact, rank: rank else id.number() }
+  Thing { id: :example(index), entry, length, fact, rank: none }
+}
+
+pub fn Thing.addition(number: Int, take entry: Entry, rank: Int) -> Thing {
+  length = entry.measure.length()
+  Thing { id: :addition(number), entry, length, fact: "", rank }
 }
 
 pub fn Thing.is_addition(self) -> Bool { @id is :addition(_) }
@@ -68,5 +68,6 @@ pub fn Thing.is_addition(self) -> Bool { @id is :addition(_) }
 pub fn Thing.may_precede(self, other: Thing) -> Bool {
   if not other.length.is_at_most(@length) { return true }
   if not @length.is_at_most(other.length) { return false }
-  not other.is_addition() or (@is_addition() and @rank <= other.rank)
+  theirs = other.rank else return true
+  @rank is some(ours) and ours <= theirs
 }

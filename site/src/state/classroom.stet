@@ -120,9 +120,5 @@ pub fn is_untouched_sample(ours: Snapshot) -> Bool {
 }
 
 pub fn replace(named: List<Snapshot>, shared: List<Entry>) {
-  offer_undo(change(roster => {
-    removed = roster.replace(named, shared)
-    roster.follow_order(shared)
-    removed
-  }))
+  offer_undo(change(roster => roster.replace(named, shared)))
 }

@@ -17,7 +17,10 @@ fn is_open(tab: BrowserTab) -> Bool { tab.count(css("dialog")) == 1 }
 
 // What has been saved besides the samples, with the oldest first.
 fn saved_additions(tab: BrowserTab) -> List<Entry> {
-  saved_roster(tab).things().filter(thing => thing.id.number() > 3).map(thing => thing.entry)
+  saved_roster(tab)
+    .things()
+    .filter(thing => thing.id is :addition(number) and number > 3)
+    .map(thing => thing.entry)
 }
 
 test "the good lines are added, and the refused ones stay in the box" {

@@ -25,8 +25,7 @@ pub fn Roster.nest(self, examples: Ladder, is_sparse: Bool) -> Ladder {
   ladder
 }
 
-// The oldest comes first. That's how a link keeps the order of ties, and a removal would shuffle
-// the Map's order.
+// The oldest comes first, which is how a link keeps the order of ties.
 pub fn Roster.things(self) -> List<Thing> {
   claim every number: Int {
     appearances(result, :addition(number)) == if @entries.has(number) { 1 } else { 0 }
@@ -39,9 +38,14 @@ pub fn Roster.things(self) -> List<Thing> {
   }
 
   var things = List<Thing>()
-  for number, entry in @entries {
-    things.push(Thing(:addition(number), entry, rank: @rank(number)))
+  numbers = @oldest_first()
+  for at, number in numbers {
+    invariant every other: Int {
+      appearances(things, :addition(other)) == numbers[..at].count_of(other)
+    }
+
+    things.push(Thing.addition(number, @entries[number], @rank(number)))
   }
 
-  things.sorted_by(thing => thing.rank)
+  things
 }

@@ -20,7 +20,8 @@ pub fn Roster.surplus(self, shared: [Entry]) -> List<Snapshot> {
   numbers.map(number => Snapshot { number, entry: @entries[number] })
 }
 
-// Swaps the entries that were named for someone else's, and returns those that it removed.
+// Swaps the entries that were named for someone else's, with ties in that person's order. Returns
+// those that it removed.
 pub fn Roster.replace(edit self, named: [Snapshot], shared: [Entry]) -> List<Snapshot> {
   // An entry goes just if it was named, and is still as it was then.
   claim every number, entry in old @entries {
@@ -34,12 +35,13 @@ pub fn Roster.replace(edit self, named: [Snapshot], shared: [Entry]) -> List<Sna
   removed = named.filter(shown => @entries.get(shown.number) == shown.entry)
   @withdraw(named)
   @receive(shared)
+  @follow_order(shared)
   removed
 }
 
 // Makes entries of one size stand as they do in a link. One that's too old for its place there is
 // ranked as if it were new.
-pub fn Roster.follow_order(edit self, shared: [Entry]) {
+fn Roster.follow_order(edit self, shared: [Entry]) {
   claim @entries == old @entries
 
   var unpaired = @oldest_first(), latest = Map<Length, Int>()
@@ -47,16 +49,16 @@ pub fn Roster.follow_order(edit self, shared: [Entry]) {
     at = unpaired.find_where(ours => @entries.get(ours) == offered) else continue
     number = unpaired.remove(at)
     length = offered.measure.length()
-    if latest.get(length) is some(before) and @rank(number) < before { @renew(number) }
+    if latest.get(length) is some(before) and @rank(number) < before { @rank_as_newest(number) }
     latest[length] = @rank(number)
   }
 }
 
-fn Roster.renew(edit self, number: Int) {
+fn Roster.rank_as_newest(edit self, number: Int) {
   require @entries.has(number)
 
-  @ranks[number] = @next_number
-  @next_number += 1
+  rank = @take_number_or_rank()
+  @ranks[number] = rank
 }
 
 // Takes out one entry that's just like this, if there is one, so that it can't stand for two twins.
