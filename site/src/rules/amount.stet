@@ -2,6 +2,7 @@
 // and 1 ft differ.
 import json { Json }
 import ./numeral { Number, has_comma_every_fourth, marks_thousands, number_in, simplest }
+import ./problem { Problem }
 
 part proofs/amount
 
@@ -15,17 +16,6 @@ pub type Exponent = Int where -max_exponent <= it <= max_exponent
 pub data Amount { digits: Digits, exponent: Exponent }
 pub Amount is Json
 
-// Why a number or a size couldn't be read.
-pub type Misreading =
-  | not_a_number
-  | not_positive
-  | too_many_digits
-  | too_small
-  | too_large
-  | inexact_fraction
-  | unknown_unit
-  | not_feet_and_inches
-
 pub spec fn Amount.number(self) -> Number { Number { digits: @digits, exponent: @exponent } }
 
 spec fn fits(number: Number) -> Bool {
@@ -36,6 +26,7 @@ spec fn fits(number: Number) -> Bool {
 pub fn Amount.parse(text: Str) -> Amount {
   claim succeeds == (number_in(text) is some(number) and fits(number))
   claim if succeeds { number_in(text) == result.number() }
+  claim not fails :long_name
   claim if fails :not_positive and not text.has('-') {
     number_in(text) is some(number) and number.digits == 0
   }
@@ -44,11 +35,11 @@ pub fn Amount.parse(text: Str) -> Amount {
   (decimal, power) = (cleaned.strip_prefix("-") else cleaned).cut('e')
   (grouped, after_point) = decimal.cut('.')
   fraction = after_point else ""
-  figures = (without_commas(grouped) else fail Misreading.not_a_number) + fraction
+  figures = (without_commas(grouped) else fail Problem.not_a_number) + fraction
   proof zeros_are_limited(figures, (parsed_int(power else "0") else 0) - fraction.size)
-  shift = (power else "0").to_int() else fail Misreading.not_a_number
-  if figures.is_empty() or not figures.bytes.all(c => c.is_digit()) { fail Misreading.not_a_number }
-  if cleaned.starts_with("-") { fail Misreading.not_positive }
+  shift = (power else "0").to_int() else fail Problem.not_a_number
+  if figures.is_empty() or not figures.bytes.all(c => c.is_digit()) { fail Problem.not_a_number }
+  if cleaned.starts_with("-") { fail Problem.not_positive }
   from_figures(figures, i128(shift) - fraction.size)
 }
 
@@ -78,15 +69,15 @@ fn from_figures(figures: [u8], shift: i128) -> Amount {
   claim if fails :not_positive { exact.digits == 0 }
 
   proof leading_zeros(figures, figures.find_where(c => c != '0') else figures.size)
-  first = figures.find_where(c => c != '0') else fail Misreading.not_positive
+  first = figures.find_where(c => c != '0') else fail Problem.not_positive
   last = figures.find_last_where(c => c != '0') else first
   proof trailing_zeros(figures, last, shift)
   proof leading_zeros(figures[..=last], first)
-  number = figures[first..=last].parse_digits(10) else fail Misreading.too_many_digits
-  digits = Digits.of(number) else fail Misreading.too_many_digits
+  number = figures[first..=last].parse_digits(10) else fail Problem.too_many_digits
+  digits = Digits.of(number) else fail Problem.too_many_digits
   exponent = shift + (figures.size - 1 - last)
-  if exponent < -max_exponent { fail Misreading.too_small }
-  if exponent > max_exponent { fail Misreading.too_large }
+  if exponent < -max_exponent { fail Problem.too_small }
+  if exponent > max_exponent { fail Problem.too_large }
   Amount { digits, exponent: Int(exponent) }
 }
 

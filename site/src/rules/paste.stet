@@ -1,6 +1,7 @@
 // A pasted list, with one thing on each line.
-import ./draft { Draft, Problem }
+import ./draft { Draft }
 import ./length { Length, Unit }
+import ./problem { Problem }
 import ./roster { Snapshot, Roster }
 import ./shapes { Color, Shape }
 import ./thing { Entry }

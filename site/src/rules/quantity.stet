@@ -1,7 +1,8 @@
 // A number in any of the ways that people write one, such as "3 1/2" or "2.5 million".
 import big
-import ./amount { Amount, Digits, Exponent, Misreading, max_exponent }
+import ./amount { Amount, Digits, Exponent, max_exponent }
 import ./numeral { number_in }
+import ./problem { Problem }
 
 // Each text here is for `Amount.parse` to read, so "2.5 million" is the decimal "2.5e6".
 pub type Quantity = decimal(Text) | fraction(whole: Text, above: Text, below: Text)
@@ -83,7 +84,7 @@ pub fn in_inches(feet: Quantity, inches: Quantity) -> Amount {
   (large, small) = (feet.parts(), inches.parts())
   whole_feet = large.div_rem_floor(one) else panic("one isn't zero")
   if not whole_feet.remainder.is_zero() or small.compare(one.mul_int(12)) >= 0 {
-    fail Misreading.not_feet_and_inches
+    fail Problem.not_feet_and_inches
   }
 
   amount_of(large.mul_int(12).add(small))
@@ -91,6 +92,7 @@ pub fn in_inches(feet: Quantity, inches: Quantity) -> Amount {
 
 fn Quantity.parts(self) -> big.Integer {
   claim if succeeds { @worth() == result.value() and result.value() >= 0 }
+  claim not fails :long_name
 
   match self {
     :decimal(text) => decimal_parts(text)
@@ -102,8 +104,8 @@ fn Quantity.parts(self) -> big.Integer {
 fn decimal_parts(text: Str) -> big.Integer {
   claim if succeeds { parts_in(text) == result.value() and result.value() >= 0 }
 
-  amount = Amount.parse(text) catch misreading {
-    if misreading != :not_positive or text.has('-') { fail misreading }
+  amount = Amount.parse(text) catch problem {
+    if problem != :not_positive or text.has('-') { fail problem }
     return big.Integer.from_int(0)
   }
 
@@ -111,24 +113,23 @@ fn decimal_parts(text: Str) -> big.Integer {
 }
 
 fn fraction_parts(whole: Str, above: Str, below: Str) -> big.Integer {
-  if [whole, above, below].any(text => text.has('.') or text.has('e')) {
-    fail Misreading.not_a_number
-  }
+  if [whole, above, below].any(text => text.has('.') or text.has('e')) { fail Problem.not_a_number }
 
   (units, top, bottom) = (decimal_parts(whole), decimal_parts(above), decimal_parts(below))
-  division = top.mul(one).div_rem_floor(bottom) else fail Misreading.inexact_fraction
+  division = top.mul(one).div_rem_floor(bottom) else fail Problem.inexact_fraction
 
   // "3 11/2" is likelier to be a slip than 8.5.
-  if not units.is_zero() and top.compare(bottom) >= 0 { fail Misreading.not_a_number }
-  if not division.remainder.is_zero() { fail Misreading.inexact_fraction }
+  if not units.is_zero() and top.compare(bottom) >= 0 { fail Problem.not_a_number }
+  if not division.remainder.is_zero() { fail Problem.inexact_fraction }
   units.add(division.quotient)
 }
 
 // The Amount that has just this many parts.
 fn amount_of(parts: big.Integer) -> Amount {
   claim if succeeds { parts_of(result) == parts.value() }
+  claim not fails :long_name
 
-  if parts.sign() <= 0 { fail Misreading.not_positive }
+  if parts.sign() <= 0 { fail Problem.not_positive }
   var rest = copy parts, exponent = -max_exponent
 
   // There are some sixty zeros to drop, and a long list is read again at each key.
@@ -146,10 +147,10 @@ fn amount_of(parts: big.Integer) -> Amount {
     }
   }
 
-  figures = rest.to_int() else fail Misreading.too_many_digits
+  figures = rest.to_int() else fail Problem.too_many_digits
   Amount {
-    digits: Digits.of(figures) else fail Misreading.too_many_digits,
-    exponent: Exponent.of(exponent) else fail Misreading.too_large,
+    digits: Digits.of(figures) else fail Problem.too_many_digits,
+    exponent: Exponent.of(exponent) else fail Problem.too_large,
   }
 }
 

@@ -36,7 +36,9 @@ pub fn Roster.rank(self, number: Int) -> Int { @ranks.get(number) else number }
 
 // The entries' numbers, by rank. The Map's own order won't do, since a removal shuffles it.
 fn Roster.oldest_first(self) -> List<Int> {
-  claim every number: Int { result.count_of(number) == if @entries.has(number) { 1 } else { 0 } }
+  claim every number: Int {
+    result.count_of(number) == if @entries.has(number) { 1 } else { 0 }
+  }
 
   @entries.keys().sorted_by(number => @rank(number))
 }

@@ -1,7 +1,8 @@
 // A size as people write it, such as "129", "3 1/2 Inches" or "4 ft 7 in".
 import unicode
-import ./amount { Amount, Misreading }
+import ./amount { Amount }
 import ./length { Measure, Unit }
+import ./problem { Problem }
 import ./quantity { Quantity, in_inches, multiplier_size, parts_of }
 
 // These are in lower case, with "meter" for "metre".
@@ -37,17 +38,17 @@ fn Written.of(written: Str) -> Written {
   for (odd, usual) in respellings { text = text.replace(odd, usual) }
 
   // No unit has a numeral in it, so the number ends at its last one, or at a word like "million".
-  var end = numerals_end(text) else fail Misreading.not_a_number
+  var end = numerals_end(text) else fail Problem.not_a_number
   if text.get(end) == '.' { end += 1 }
   end += multiplier_size(text[end..])
   (number, unit) = (text[..end], unit_named(text[end..].trim()))
 
   for foot in names_of(:foot).split(',') {
     (feet, some(inches)) = number.cut_text(foot) else continue
-    if unit != :inch { fail Misreading.not_feet_and_inches }
+    if unit != :inch { fail Problem.not_feet_and_inches }
 
     // A point here could be the end of "ft.", so "4ft.7in" may mean 7 inches or 0.7.
-    if inches.trim().starts_with(".") { fail Misreading.not_a_number }
+    if inches.trim().starts_with(".") { fail Problem.not_a_number }
     return Written { feet: Quantity.of(feet), quantity: Quantity.of(inches), unit }
   }
 
@@ -70,7 +71,7 @@ fn is_raised_or_fraction(c: Char) -> Bool {
 fn unit_named(name: Str) -> Unit? {
   if name.is_empty() { return none }
   Unit.all.first_where(unit => names_of(unit).split(',').any(known => known == name))
-    else fail Misreading.unknown_unit
+    else fail Problem.unknown_unit
 }
 
 // `usual_unit` serves if none was written.
@@ -97,6 +98,9 @@ pub fn read_size(text: Str, usual_unit: Unit) -> Measure {
   claim if Amount.parse(text) returns typed {
     succeeds and result == Measure { amount: typed, unit: usual_unit }
   }
+
+  // A bad size is never blamed on the thing's name.
+  claim not fails :long_name
 
   amount = Amount.parse(text) catch _ { return Written.of(text).measure(usual_unit) }
   Measure { amount, unit: usual_unit }

@@ -1,8 +1,9 @@
 // The dialog in which a thing is added or changed.
 import widgets/dialog
 import ../art/figures { Thumbnail }
-import ../rules/draft { Draft, Problem, offers }
+import ../rules/draft { Draft, offers }
 import ../rules/length { Unit }
+import ../rules/problem { Problem }
 import ../rules/roster { Snapshot }
 import ../rules/shapes { Color }
 import ../rules/thing { Entry }
