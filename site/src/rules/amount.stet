@@ -26,7 +26,7 @@ spec fn fits(number: Number) -> Bool {
 pub fn Amount.parse(text: Str) -> Amount {
   claim succeeds == (number_in(text) is some(number) and fits(number))
   claim if succeeds { number_in(text) == result.number() }
-  claim not fails :long_name
+  claim never fails :long_name
   claim if fails :not_positive and not text.has('-') {
     number_in(text) is some(number) and number.digits == 0
   }

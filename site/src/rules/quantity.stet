@@ -92,7 +92,7 @@ pub fn in_inches(feet: Quantity, inches: Quantity) -> Amount {
 
 fn Quantity.parts(self) -> big.Integer {
   claim if succeeds { @worth() == result.value() and result.value() >= 0 }
-  claim not fails :long_name
+  claim never fails :long_name
 
   match self {
     :decimal(text) => decimal_parts(text)
@@ -127,7 +127,7 @@ fn fraction_parts(whole: Str, above: Str, below: Str) -> big.Integer {
 // The Amount that has just this many parts.
 fn amount_of(parts: big.Integer) -> Amount {
   claim if succeeds { parts_of(result) == parts.value() }
-  claim not fails :long_name
+  claim never fails :long_name
 
   if parts.sign() <= 0 { fail Problem.not_positive }
   var rest = copy parts, exponent = -max_exponent

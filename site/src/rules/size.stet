@@ -23,36 +23,44 @@ table names_of(unit: Unit) -> Str {
   :light_year        => "ly,light-year,light-years,light year,light years"
 }
 
+// A size that has been cut into its pieces. `feet` are those that come before some inches.
+data Written { feet: Quantity?, quantity: Quantity, unit: Unit? }
+  where feet is none or unit == :inch
+
+fn Written.of(written: Str) -> Written {
+  text = respelled(written)
+  end = number_end(text) else fail Problem.not_a_number
+  (number, unit) = (text[..end], unit_named(text[end..].trim()))
+  if cut_at_feet(number) is some((feet, inches)) { return Written.with_feet(feet, inches, unit) }
+  Written { feet: none, quantity: Quantity.of(number), unit }
+}
+
+fn Written.with_feet(feet: Str, inches: Str, unit: Unit?) -> Written {
+  if unit != :inch { fail Problem.not_feet_and_inches }
+
+  // A point here could be the end of "ft.", so "4ft.7in" may mean 7 inches or 0.7.
+  if inches.trim().starts_with(".") { fail Problem.not_a_number }
+  Written { feet: Quantity.of(feet), quantity: Quantity.of(inches), unit }
+}
+
 // The micro sign looks just like a Greek mu, and has that letter's capital.
 const respellings: List<(Text, Text)> = [
   ("×", "x"), ("‘", "'"), ("’", "'"), ("“", "\""), ("”", "\""), ("metre", "meter"),
   ("\u{b5}", "u"), ("\u{3bc}", "u"), ("\u{39c}", "u"),
 ]
 
-// A size that has been cut into its pieces. `feet` are those that come before some inches.
-data Written { feet: Quantity?, quantity: Quantity, unit: Unit? }
-  where feet is none or unit == :inch
-
-fn Written.of(written: Str) -> Written {
+// The text in lower case, with single spaces, and with one spelling for each sign.
+fn respelled(written: Str) -> Text {
   var text = unicode.words(written).join(" ").lower_ascii()
   for (odd, usual) in respellings { text = text.replace(odd, usual) }
+  text
+}
 
-  // No unit has a numeral in it, so the number ends at its last one, or at a word like "million".
-  var end = numerals_end(text) else fail Problem.not_a_number
+// No unit has a numeral in it, so the number ends at its last one, or at a word like "million".
+fn number_end(text: Str) -> Int? {
+  var end: Int = try numerals_end(text)
   if text.get(end) == '.' { end += 1 }
-  end += multiplier_size(text[end..])
-  (number, unit) = (text[..end], unit_named(text[end..].trim()))
-
-  for foot in names_of(:foot).split(',') {
-    (feet, some(inches)) = number.cut_text(foot) else continue
-    if unit != :inch { fail Problem.not_feet_and_inches }
-
-    // A point here could be the end of "ft.", so "4ft.7in" may mean 7 inches or 0.7.
-    if inches.trim().starts_with(".") { fail Problem.not_a_number }
-    return Written { feet: Quantity.of(feet), quantity: Quantity.of(inches), unit }
-  }
-
-  Written { feet: none, quantity: Quantity.of(number), unit }
+  end + multiplier_size(text[end..])
 }
 
 // A ½ or a ⁸ can't be read, but that's the number's fault. The ² that ends "3 m²" is the unit's.
@@ -74,9 +82,19 @@ fn unit_named(name: Str) -> Unit? {
     else fail Problem.unknown_unit
 }
 
+// What comes before and after a word for feet, as in "4 ft 7".
+fn cut_at_feet(number: Str) -> (Str, Str)? {
+  for foot in names_of(:foot).split(',') {
+    if number.cut_text(foot) is (feet, some(inches)) { return (feet, inches) }
+  }
+
+  none
+}
+
 // `usual_unit` serves if none was written.
 fn Written.measure(self, usual_unit: Unit) -> Measure {
   claim if succeeds { @is_exactly(result, usual_unit) }
+  claim never fails :long_name
 
   amount = if @feet is some(feet) { in_inches(feet, @quantity) } else { @quantity.amount() }
   Measure { amount, unit: @unit else usual_unit }
@@ -100,7 +118,7 @@ pub fn read_size(text: Str, usual_unit: Unit) -> Measure {
   }
 
   // A bad size is never blamed on the thing's name.
-  claim not fails :long_name
+  claim never fails :long_name
 
   amount = Amount.parse(text) catch _ { return Written.of(text).measure(usual_unit) }
   Measure { amount, unit: usual_unit }
