@@ -114,7 +114,7 @@ fn Paste.fate_of(self, text: Str, edit unpaired: List<Identity>, turn: Size) -> 
 // A line is read just as the form would read its name and its size.
 fn Paste.entry_in(self, text: Str) -> Entry {
   end = name_end(text) else fail Problem.no_size
-  Draft { name: text[..end], number: text[end + 1..], unit: @unit, picked_shape: @shape }.entry()
+  Draft { name: text[..end], size: text[end + 1..], unit: @unit, picked_shape: @shape }.entry()
 }
 
 fn name_end(text: [u8]) -> Size? {

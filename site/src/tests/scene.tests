@@ -1,7 +1,7 @@
 // How things are drawn and labeled.
 import test_tabs { BrowserTab, css }
-import ../rules/draft { offers }
 import ../rules/examples { bare_ladder }
+import ../rules/offers { offers }
 import ./helpers/opening { open_still }
 import ./helpers/reading { caption_title, drawn, drawn_ratio, expect_drawn_as, figure }
 import ./helpers/steps { add, compare_with, paste_people }

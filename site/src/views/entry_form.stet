@@ -1,8 +1,9 @@
 // The dialog in which a thing is added or changed.
 import widgets/dialog
 import ../art/figures { Thumbnail }
-import ../rules/draft { Draft, offers }
+import ../rules/draft { Draft }
 import ../rules/length { Unit }
+import ../rules/offers { offers }
 import ../rules/problem { Problem }
 import ../rules/roster { Snapshot }
 import ../rules/shapes { Color }
@@ -91,7 +92,7 @@ view Fields() {
         value={edit @typed.name}
       />
     </label>
-    <label>"Longest side" <input autocomplete="off" value={edit @typed.number}/></label>
+    <label>"Longest side" <input autocomplete="off" value={edit @typed.size}/></label>
     <label>
       "Unit"
       <select value={edit @typed.unit}>

@@ -2,9 +2,9 @@
 import icons { Icon }
 import widgets/dialog
 import ../art/figures { Thumbnail }
-import ../rules/draft { offers }
 import ../rules/length { Unit }
 import ../rules/notation { Notation }
+import ../rules/offers { offers }
 import ../rules/paste { Line, Paste }
 import ../state/classroom
 import ../state/scene
