@@ -2,11 +2,11 @@
 
 // `lag` is about how many seconds it trails by, and `usual_speed` is in rungs a second. One that
 // `hurries` goes faster than that if it has far to go.
-pub table Pace | lag: F64 | usual_speed: F64 | hurries: Bool {
-  quick        | 0.09     | 200.0            | true
-  brisk        | 0.28     | 30.0             | true
-  stately      | 0.5      | 4.0              | true
-  touring      | 0.5      | 4.0              | false
+pub table Pace    | lag: F64 | usual_speed: F64 | hurries: Bool {
+  quick           | 0.09     | 200.0            | true
+  brisk           | 0.28     | 30.0             | true
+  slow_unless_far | 0.5      | 4.0              | true
+  always_slow     | 0.5      | 4.0              | false
 }
 
 // A trip that hurries aims to take this long. Slowing down at its end takes the rest of 5 seconds.
@@ -51,7 +51,7 @@ test "a glide comes to rest at its goal, and doesn't pass it or race there" {
     glide.advance(seconds)
     elapsed += seconds
     expect 0.0 < glide.value <= 20.0
-    if pace != :stately { expect glide.speed <= pace.usual_speed }
+    if pace != :slow_unless_far { expect glide.speed <= pace.usual_speed }
   }
 
   expect not glide.is_moving()
@@ -63,7 +63,7 @@ type Rungs = Int where 1 <= it <= 50_000
 test "a trip of any length glides to its goal in 5 seconds, and a short one isn't hurried" (
   rungs: Rungs,
 ) {
-  pace = each(Pace.all.filter(known => known != :touring))
+  pace = each(Pace.all.filter(known => known != :always_slow))
   seconds = each(0.02, 0.25)
   var glide = Glide(0.0).toward(F64(rungs), pace)
   for frame in 1..=(5.0 / seconds).round().to_int_clamped(low: 0, high: 250) {
@@ -86,7 +86,7 @@ test "so does one that starts in the middle of another" (
 ) {
   var glide = Glide(25_000.0).toward(F64(first), each(Pace.all))
   for _ in 0..frames { glide.advance(0.1) }
-  glide = glide.toward(F64(second), each(Pace.all.filter(known => known != :touring)))
+  glide = glide.toward(F64(second), each(Pace.all.filter(known => known != :always_slow)))
   for _ in 0..50 { glide.advance(0.1) }
   expect glide.value.is_near(glide.goal, 0.5)
 }

@@ -47,8 +47,8 @@ fn go_to(index: Int) {
 // Only the ride between neighboring stops may take as long as it likes. It's no such ride if the
 // camera is still far from the stop that's being left.
 fn pace_to(id: Id) -> Pace {
-  left = @shown_stop else return :stately
-  if scene.is_between(left.thing.id, id) { :touring } else { :stately }
+  left = @shown_stop else return :slow_unless_far
+  if scene.is_between(left.thing.id, id) { :always_slow } else { :slow_unless_far }
 }
 
 // Travels to the thing, dwells on it, and then pulls back to show it spanning its neighbor.

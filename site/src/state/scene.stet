@@ -118,7 +118,7 @@ pub fn is_between(one: Id, other: Id) -> Bool {
 pub fn pull_back_from(id: Id) {
   rung = classroom.ladder.rung_of(id) else return
   if @climb.goal != F64(rung) { return }
-  (@pulled_from, @pull_back) = (rung, aimed(@pull_back, 1.0, :stately))
+  (@pulled_from, @pull_back) = (rung, aimed(@pull_back, 1.0, :slow_unless_far))
 }
 
 pub fn close_in() { @pull_back = aimed(@pull_back, 0.0, :brisk) }
@@ -129,7 +129,7 @@ pub fn scroll_into_view() { Window.scroll_into_view("stage") }
 pub fn compare(one: Id, other: Id) {
   scroll_into_view()
   (@pair, @spread) = ([one, other], Glide(0.0))
-  if @is_comparing { glide_to(1.0, :stately) }
+  if @is_comparing { glide_to(1.0, :slow_unless_far) }
 }
 
 pub fn stop_comparing() { @pair = [] }
