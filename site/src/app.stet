@@ -17,7 +17,7 @@ import ./views/stage { Stage }
 import ./views/top_bar { TopBar }
 import ./views/tour_card { TourCard }
 import ./state/guide
-import ./state/scene
+import ./state/comparison as compared
 
 view Page() {
   var listener = shortcuts.Listener()
@@ -32,8 +32,8 @@ view Page() {
     <TopBar/>
     <main>
       <div class="theater"><Stage/></div>
-      if scene.is_comparing {
-        <Comparison part={scene.things[0]} whole={scene.things[1]}/>
+      if compared.pair is some(pair) {
+        <Comparison part={pair.part} whole={pair.whole}/>
       } else if guide.shown_stop is some(stop) {
         <TourCard stop={stop}/>
       } else {

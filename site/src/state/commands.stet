@@ -1,6 +1,7 @@
 // What the keys do.
 import widgets/shortcuts { Command }
 import ./carry
+import ./comparison
 import ./guide
 import ./scene
 
@@ -14,7 +15,7 @@ pub live available: List<Command<Order>> = [
   Command { id: :leave, label: "Go back to the ladder", keys: "escape" },
 ]
 
-live is_guided = guide.shown_stop is not none and not scene.is_comparing
+live is_guided = guide.shown_stop is not none and not comparison.is_on
 
 pub fn run(order: Order) {
   match order {
@@ -29,6 +30,6 @@ pub fn run(order: Order) {
 // Each press backs out of one thing, starting with the latest.
 fn leave() {
   if carry.carried is not none { return carry.cancel() }
-  if scene.is_comparing { return scene.stop_comparing() }
+  if comparison.is_on { return comparison.stop() }
   guide.end()
 }

@@ -3,6 +3,8 @@ import ../rules/glide { Pace }
 import ../rules/thing { Id }
 import ../rules/tour { Stop, stop_at, stops }
 import ./classroom
+import ./climb
+import ./pull_back
 import ./scene
 
 var stop_id: Id? = none
@@ -37,7 +39,7 @@ pub fn go_back() {
 pub fn end() {
   @stop_id = none
   present.stop()
-  scene.close_in()
+  pull_back.close_in()
 }
 
 fn go_to(index: Int) {
@@ -48,7 +50,7 @@ fn go_to(index: Int) {
 // camera is still far from the stop that's being left.
 fn pace_to(id: Id) -> Pace {
   left = @shown_stop else return :slow_unless_far
-  if scene.is_between(left.thing.id, id) { :always_slow } else { :slow_unless_far }
+  if climb.is_between(left.thing.id, id) { :always_slow } else { :slow_unless_far }
 }
 
 // Travels to the thing, dwells on it, and then pulls back to show it spanning its neighbor.
@@ -59,12 +61,12 @@ action present(id: Id, pace: Pace) {
   scene.travel_to(id, pace)
   while not scene.has_arrived { await sleep(100ms) }
   await sleep(1.5s)
-  scene.pull_back_from(id)
+  pull_back.start(id)
 }
 
 // The tour only ever heads for its own stop, so any other destination is the person's.
 task pause_on_leaving {
-  run while @stop_id is some(id) and scene.destination.id != id
+  run while @stop_id is some(id) and climb.destination.id != id
 
   @is_paused = true
   present.stop()

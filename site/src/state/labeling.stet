@@ -1,6 +1,7 @@
 // The labels that are in the scene now.
 import ../rules/labels { place_labels }
 import ../rules/thing { Thing }
+import ./comparison
 import ./scene
 import ./units
 
@@ -17,13 +18,12 @@ live most_letters = if scene.viewport.width < 600.0 { 16 } else { 30 }
 pub live wordings = scene.things.map(thing => word(thing))
 live widths = @wordings.map(wording => wording.width())
 
-// In a comparison, it's the smaller thing whose label could be crowded out.
 pub live placed = place_labels(
   scene.bounds,
   @widths,
   scene.viewport.width,
-  if scene.is_comparing { 0.0 } else { scene.position },
-  labels_all: scene.is_comparing,
+  scene.focus,
+  labels_all: comparison.is_on,
 )
 
 fn word(thing: Thing) -> Wording {
@@ -46,5 +46,5 @@ fn Wording.width(self) -> F64 {
     name_letter_width * F64(@name.char_count() + 2),
     size_letter_width * F64(@size.char_count() + 2),
   )
-  if scene.is_comparing { max(width, excuse_width) } else { width }
+  if comparison.is_on { max(width, excuse_width) } else { width }
 }

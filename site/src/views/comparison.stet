@@ -3,7 +3,7 @@ import icons { Icon }
 import ../rules/analogy { pea_analogy }
 import ../rules/thing { Thing }
 import ../state/classroom
-import ../state/scene
+import ../state/comparison
 import ../state/units
 import ./caption { Heading, SpanCount }
 
@@ -16,7 +16,7 @@ pub view Comparison(part: Thing, whole: Thing) {
       <p class="muted analogy">{sentence}</p>
     }
     <div class="row">
-      <button autofocus on.click={scene.stop_comparing()}>
+      <button autofocus on.click={comparison.stop()}>
         <Icon name={icons.arrow_left}/>"Put them back"
       </button>
     </div>

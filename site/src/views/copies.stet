@@ -2,24 +2,26 @@
 import ../art/figures { Figure }
 import ../rules/difference { difference }
 import ../rules/spanning { Patch, Row, least_copied }
-import ../state/scene
+import ../state/scene { Laying }
 import ../state/units
 
 // Whether this thing has given up its place to a stack of its copies.
 pub fn is_stacked(index: Int) -> Bool {
-  scene.laying?.0 == index
-    and scene.things[index + 1].entry.shape.is_tall()
+  scene.laying is some(laying)
+    and laying.part == index
+    and scene.things[laying.whole].entry.shape.is_tall()
     and scene.bounds[index].size >= least_copied
 }
 
-// `index` is that of the smaller thing, and `shown` is the share of the row that has been laid.
-pub view Copies(index: Int, shown: F64) {
-  live part = scene.things[index].entry
-  live is_upright = scene.things[index + 1].entry.shape.is_tall()
+pub view Copies(laying: Laying) {
+  live part = scene.things[laying.part]
+  live whole = scene.things[laying.whole]
+  live whole_box = scene.bounds[laying.whole]
+  live is_upright = @whole.entry.shape.is_tall()
   live row =
-    Row(scene.bounds[index], @part.shape, scene.bounds[index + 1], @is_upright, scene.viewport)
-  live extra = difference(scene.things[index].length, scene.things[index + 1].length)
-  live laid = shown * @row.length
+    Row(scene.bounds[laying.part], @part.entry.shape, @whole_box, @is_upright, scene.viewport)
+  live extra = difference(@part.length, @whole.length)
+  live laid = laying.shown * @row.length
   live width = if @is_upright { @row.size } else { @laid }
   live height = if @is_upright { @laid } else { @row.size }
 
@@ -31,18 +33,18 @@ pub view Copies(index: Int, shown: F64) {
       if i > 0 and @extra is not none { continue }
       <Figure
         class="copy"
-        shape={@part.shape}
-        paint={@part.color}
+        shape={@part.entry.shape}
+        paint={@part.entry.color}
         transform="translate({pose.x} {pose.y}) rotate({pose.degrees}) scale({@row.size / 100.0})"
       />
     }
   </g>
   if @extra is some(length) and @row.remainder() is some(patch) {
-    <g class="difference" opacity={shown}>
+    <g class="difference" opacity={laying.shown}>
       <Difference
         patch={patch}
         is_upright={@is_upright}
-        reach={scene.bounds[index + 1].middle()}
+        reach={@whole_box.middle()}
         size={units.text(length)}
       />
     </g>

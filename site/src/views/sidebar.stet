@@ -6,6 +6,8 @@ import ../art/figures { Thumbnail }
 import ../rules/thing { Id, Thing }
 import ../state/carry
 import ../state/classroom
+import ../state/climb
+import ../state/comparison
 import ../state/guide
 import ../state/scene
 import ../state/units
@@ -23,15 +25,15 @@ table Listing | label: Str {
 }
 
 // The thing that the card names.
-live named = if scene.is_comparing {
-  scene.things[0]
+live named = if comparison.pair is some(pair) {
+  pair.part
 } else {
   guide.shown_stop?.thing else scene.things[scene.nearest]
 }
 
 // On a trip, the card names each thing that's passed. The list goes straight to the last of them,
 // so that a row doesn't run away when it's clicked.
-live followed = if scene.is_comparing { @named.id } else { scene.destination.id }
+live followed = if comparison.is_on { @named.id } else { climb.destination.id }
 
 pub view Sidebar() {
   var listing = Listing.ours

@@ -60,7 +60,7 @@ pub view Stage() {
         />
       }
     }
-    if scene.laying is some((index, shown)) { <Copies index={index} shown={shown}/> }
+    if scene.laying is some(laying) { <Copies laying={laying}/> }
     <CarriedFigure/>
     <Labels/>
     <ScaleBar/>
