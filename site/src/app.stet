@@ -3,6 +3,7 @@ import widgets/dialog
 import widgets/shortcuts
 import widgets/tooltips
 import ./art/figures { FigureLibrary }
+import ./state/card
 import ./state/commands
 import ./views/caption { Caption }
 import ./views/carrying { CarriedTag }
@@ -16,8 +17,6 @@ import ./views/sidebar { Sidebar }
 import ./views/stage { Stage }
 import ./views/top_bar { TopBar }
 import ./views/tour_card { TourCard }
-import ./state/guide
-import ./state/comparison as compared
 
 view Page() {
   var listener = shortcuts.Listener()
@@ -32,12 +31,10 @@ view Page() {
     <TopBar/>
     <main>
       <div class="theater"><Stage/></div>
-      if compared.pair is some(pair) {
-        <Comparison part={pair.part} whole={pair.whole}/>
-      } else if guide.shown_stop is some(stop) {
-        <TourCard stop={stop}/>
-      } else {
-        <Caption/>
+      match card.shown {
+        :side_by_side(pair) => <Comparison part={pair.part} whole={pair.whole}/>
+        :tour_stop(stop) => <TourCard stop={stop}/>
+        :in_view(thing, next) => <Caption thing={thing} next={next}/>
       }
       <Ruler/>
     </main>

@@ -1,5 +1,6 @@
 // What the keys do.
 import widgets/shortcuts { Command }
+import ./card
 import ./carry
 import ./comparison
 import ./guide
@@ -15,7 +16,7 @@ pub live available: List<Command<Order>> = [
   Command { id: :leave, label: "Go back to the ladder", keys: "escape" },
 ]
 
-live is_guided = guide.shown_stop is not none and not comparison.is_on
+live is_guided = card.shown is :tour_stop(_)
 
 pub fn run(order: Order) {
   match order {

@@ -11,21 +11,17 @@ import ../state/guide
 import ../state/scene
 import ../state/units
 
-pub view Caption() {
-  live thing = scene.things[scene.nearest]
-
+pub view Caption(thing: Thing, next: Thing?) {
   <section class="caption" aria-label="In view">
     if guide.waiting_stop is some(stop) {
       <button class="primary" on.click={guide.resume()}>
         <Icon name={icons.play}/>"Back to stop {stop.index + 1} of {guide.route.size}"
       </button>
     }
-    <Heading thing={@thing}/>
-    if not @thing.fact.is_empty() { <p class="muted">{@thing.fact}</p> }
-    if scene.things.get(scene.nearest + 1) is some(next) {
-      <SpanCount part={@thing} whole={next}/>
-    }
-    <Picker thing={@thing}/>
+    <Heading thing={thing}/>
+    if not thing.fact.is_empty() { <p class="muted">{thing.fact}</p> }
+    if next is some(whole) { <SpanCount part={thing} whole={whole}/> }
+    <Picker thing={thing}/>
   </section>
 }
 

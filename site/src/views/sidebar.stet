@@ -4,11 +4,9 @@ import page
 import widgets/tabs
 import ../art/figures { Thumbnail }
 import ../rules/thing { Id, Thing }
+import ../state/card
 import ../state/carry
 import ../state/classroom
-import ../state/climb
-import ../state/comparison
-import ../state/guide
 import ../state/scene
 import ../state/units
 import ./entry_form
@@ -24,17 +22,6 @@ table Listing | label: Str {
   everything  | "Whole ladder"
 }
 
-// The thing that the card names.
-live named = if comparison.pair is some(pair) {
-  pair.part
-} else {
-  guide.shown_stop?.thing else scene.things[scene.nearest]
-}
-
-// On a trip, the card names each thing that's passed. The list goes straight to the last of them,
-// so that a row doesn't run away when it's clicked.
-live followed = if comparison.is_on { @named.id } else { climb.destination.id }
-
 pub view Sidebar() {
   var listing = Listing.ours
   live listed = if @listing == :ours {
@@ -46,15 +33,16 @@ pub view Sidebar() {
   // The end of a drag only scrolls the list if one of these has changed meanwhile.
   var revealed: (Thing, Id, Listing)? = none
 
+  // On a trip, the list goes straight to its end, so that a row doesn't run away when it's clicked.
   task follow_card {
     run while not carry.is_holding and not stage.is_pressed
-    restart on @named, @followed, @listing
+    restart on card.named, card.last_named, @listing
 
-    if @revealed == (@named, @followed, @listing) { return }
+    if @revealed == (card.named, card.last_named, @listing) { return }
     await next_draw()
     while page.exists("[type='range']:active") { await sleep(100ms) }
-    @revealed = (@named, @followed, @listing)
-    reveal_row(@followed)
+    @revealed = (card.named, card.last_named, @listing)
+    reveal_row(card.last_named)
   }
 
   <aside>
@@ -127,7 +115,7 @@ view Row(thing: Thing) {
     data-rung={classroom.ladder.rung_of(thing.id)}
     class.target={carry.target == thing.id}
     class.ours={thing.is_addition()}
-    class.current={@named.id == thing.id}
+    class.current={card.named.id == thing.id}
   >
     <button
       class="plain visit"
