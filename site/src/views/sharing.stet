@@ -5,6 +5,7 @@ import router
 import widgets/dialog
 import widgets/toasts
 import ../rules/link
+import ../rules/samples { is_untouched_sample }
 import ../rules/thing { Entry }
 import ../state/classroom
 
@@ -81,7 +82,7 @@ action replace_mine(entries: List<Entry>) {
   skip if running
 
   named = classroom.surplus(entries)
-  if not named.all(classroom.is_untouched_sample) {
+  if not named.all(is_untouched_sample) {
     agrees = await dialog.confirm(
       "This will remove {named.size} of your things",
       detail: named.map(ours => ours.entry.name).join(" · "),

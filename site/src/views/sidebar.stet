@@ -7,6 +7,7 @@ import ../rules/thing { Id, Thing }
 import ../state/card
 import ../state/carry
 import ../state/classroom
+import ../state/saves
 import ../state/scene
 import ../state/units
 import ./entry_form
@@ -46,13 +47,13 @@ pub view Sidebar() {
   }
 
   <aside>
-    if classroom.is_unreadable {
+    if saves.is_unreadable {
       <p class="alert danger" role="alert">
         "The things that were saved in this browser can't be read, so these are the samples."
       </p>
-    } else if classroom.lost > 0 {
+    } else if saves.lost > 0 {
       <p class="alert danger" role="alert">
-        "{classroom.lost.with_noun("saved thing", "saved things")} can't be read."
+        "{saves.lost.with_noun("saved thing", "saved things")} can't be read."
       </p>
     }
     <div class="adding">
