@@ -2,8 +2,9 @@
 import big
 import ./ladder { Ladder }
 import ./length { Unit }
+import ./names { mid_sentence }
 import ./thing { Thing }
-import ./wording { System, mid_sentence, size_text }
+import ./wording { System, size_text }
 
 table Relation | words: Str {
   about        | "about the size of"

@@ -1,6 +1,4 @@
-import ./examples { entry }
 import ./helpers { length_of }
-import ./shapes { Shape }
 
 test "a size is shown in the unit that suits it" {
   expect size_text(length_of("2", :foot), :metric) == "61 cm"
@@ -61,32 +59,6 @@ test "a count says when it has been rounded" {
   expect count_text(Ratio(length_of("1.7", :meter), poodle)) == "about 2.83"
   expect count_text(Ratio(length_of("12,742", :kilometer), poodle)) == "about 21.2 million"
   expect count_text(Ratio(length_of("1e25", :meter), poodle)) == "about 1.67 × 10²⁵"
-}
-
-fn in_sentence(name: Str, shape: Shape = :ball) -> Text {
-  mid_sentence(entry(name, "1", :meter, shape, :red))
-}
-
-test "only a leading article loses its capital in a sentence" {
-  expect in_sentence("The Moon") == "the Moon"
-  expect in_sentence("Theo the cat") == "Theo the cat"
-  expect in_sentence("A") == "A"
-}
-
-test "a person's does only before a small letter from a to z, and other shapes' always do" {
-  article = each("A", "An", "The", "Our", "My", "One")
-  for rest in ["Nguyen", "Đỗ", "đỗ", "élève", "2nd cousin", " Linh", "Linh thi", "(twin)"] {
-    expect in_sentence("{article} {rest}", shape: :person) == "{article} {rest}"
-    for shape in Shape.all.filter(other => other != :person) {
-      expect in_sentence("{article} {rest}", shape: shape) == "{article.lower_ascii()} {rest}"
-    }
-  }
-
-  for rest in ["aunt", "zookeeper", " teacher", "friend Linh"] {
-    expect in_sentence("{article} {rest}", shape: :person) == "{article.lower_ascii()} {rest}"
-  }
-
-  expect in_sentence("Ava de Souza", shape: :person) == "Ava de Souza"
 }
 
 test "a scale bar's length is a round number of its own unit" {

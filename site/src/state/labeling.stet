@@ -10,13 +10,13 @@ const name_letter_width = 8.2
 const size_letter_width = 6.6
 const excuse_width = 115.0
 
-pub data Wording { name: Text, size: Text }
+pub data LabelText { name: Text, size: Text }
 
 live most_letters = if scene.viewport.width < 600.0 { 16 } else { 30 }
 
 // What the label of each of the scene's things says.
-pub live wordings = scene.things.map(thing => word(thing))
-live widths = @wordings.map(wording => wording.width())
+pub live texts = scene.things.map(thing => text_of(thing))
+live widths = @texts.map(text => text.width())
 
 pub live placed = place_labels(
   scene.bounds,
@@ -26,7 +26,7 @@ pub live placed = place_labels(
   labels_all: comparison.is_on,
 )
 
-fn word(thing: Thing) -> Wording {
+fn text_of(thing: Thing) -> LabelText {
   var name = ""
   for letter in thing.entry.name.chars {
     if name.char_count() == @most_letters {
@@ -37,11 +37,11 @@ fn word(thing: Thing) -> Wording {
     name.push_char(letter)
   }
 
-  Wording { name, size: units.size_of(thing) }
+  LabelText { name, size: units.size_of(thing) }
 }
 
 // In a comparison, an excuse may take the place of the size.
-fn Wording.width(self) -> F64 {
+fn LabelText.width(self) -> F64 {
   width = max(
     name_letter_width * F64(@name.char_count() + 2),
     size_letter_width * F64(@size.char_count() + 2),

@@ -1,7 +1,7 @@
 // The messages that say what was removed or added, and offer to undo it.
 import widgets/toasts
+import ../rules/names { mid_sentence }
 import ../rules/roster { Snapshot }
-import ../rules/wording { mid_sentence }
 import ./saves
 
 pub action announce_removed(removed: List<Snapshot>) {

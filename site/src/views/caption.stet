@@ -4,9 +4,10 @@ import text_search
 import unicode
 import widgets/combobox
 import ../rules/difference { difference_text }
+import ../rules/names { mid_sentence }
 import ../rules/ratio { Ratio }
 import ../rules/thing { Thing }
-import ../rules/wording { count_text, mid_sentence }
+import ../rules/wording { count_text }
 import ../state/guide
 import ../state/scene
 import ../state/units

@@ -1,6 +1,6 @@
 // What follows the pointer while a thing is being dragged.
 import ../art/figures { Figure }
-import ../rules/wording { mid_sentence }
+import ../rules/names { mid_sentence }
 import ../state/carry
 import ../state/classroom
 import ../state/scene

@@ -17,7 +17,7 @@ fn excuse(pixels: F64) -> Text? {
 pub view Labels() {
   <g transform="translate(0 {scene.viewport.ground()})">
     for label in labeling.placed key label.index {
-      words = labeling.wordings[label.index]
+      words = labeling.texts[label.index]
       <g class="label" class.ours={scene.things[label.index].is_addition()} opacity={label.opacity}>
         <path d="M{label.anchor} 3v6L{label.middle()} 20V{label_top}"/>
         <text class="name" x={label.middle()} y="41">{words.name}</text>

@@ -5,7 +5,7 @@ import ../art/figures { Thumbnail }
 import ../rules/length { Unit }
 import ../rules/notation { Notation }
 import ../rules/offers { offers }
-import ../rules/paste { Line, Paste }
+import ../rules/paste { Line, Paste, new_entries }
 import ../state/classroom
 import ../state/scene
 import ../state/units
@@ -39,7 +39,7 @@ pub view PasteBox() {
 
 view Form() {
   live lines = @pasted.lines(classroom.entries)
-  live fresh = @lines.filter_map(line => if line.fate is :new(entry) { entry } else { none })
+  live fresh = new_entries(@lines)
   live adding = @fresh.size
   live refused = @lines.count(line => line.fate is :refused(_))
 

@@ -2,9 +2,9 @@
 import ../art/figures { Figure }
 import ../rules/draft { Draft }
 import ../rules/lineup { line_up }
+import ../rules/names { mid_sentence }
 import ../rules/roster { Snapshot }
 import ../rules/thing { Entry, Thing }
-import ../rules/wording { mid_sentence }
 import ../state/classroom
 
 data Company { things: List<Thing>, sentence: Text }
