@@ -3,8 +3,9 @@ import big
 import ./ladder { Ladder }
 import ./length { Unit }
 import ./names { mid_sentence }
+import ./notation { length_text }
+import ./systems { System }
 import ./thing { Thing }
-import ./wording { System, size_text }
 
 table Relation | words: Str {
   about        | "about the size of"
@@ -21,7 +22,7 @@ pub fn pea_analogy(part: Thing, whole: Thing, ladder: Ladder, system: System) ->
   scaled = pea.enlarged(whole.length, part.length)
   (named, relation) = try likeness(part, whole, ladder)
   "If {mid_sentence(part.entry)} were the size of a pea, {mid_sentence(whole.entry)}"
-    + " would measure {size_text(scaled, system)}."
+    + " would measure {length_text(scaled, system)}."
     + " That's {relation.words} {mid_sentence(named.entry)}."
 }
 

@@ -67,6 +67,6 @@ test "the size that it gives is what a thing of just that size is labeled" (
 ) {
   part = numbered(1, entry("This", "{nanometers}", :nanometer, :box, :red))
   whole = numbered(2, entry("That", "{nanometers * count}e{power}", :nanometer, :box, :red))
-  label = size_text(length_of("{count}e{power}", :centimeter), system)
+  label = length_text(length_of("{count}e{power}", :centimeter), system)
   expect pea_analogy(part, whole, bare_ladder(), system)?.contains("measure {label}. ") == true
 }

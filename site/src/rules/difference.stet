@@ -1,7 +1,8 @@
 // How much larger one thing is than another, where a count would only say "about 1.01".
 import ./length { Length }
+import ./notation { length_text }
+import ./systems { System }
 import ./thing { Thing }
-import ./wording { System, size_text }
 
 // Returns none unless `whole` is larger than `part`, but less than 1.5 times its size.
 pub fn difference(part: Length, whole: Length) -> Length? {
@@ -23,5 +24,5 @@ pub fn difference_text(part: Thing, whole: Thing, system: System) -> Text? {
     "bigger"
   }
 
-  "{whole.entry.name} is {size_text(extra, system)} {word}."
+  "{whole.entry.name} is {length_text(extra, system)} {word}."
 }

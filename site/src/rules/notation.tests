@@ -1,5 +1,30 @@
 import ./examples { entry }
+import ./helpers { length_of, numbered }
 import ./size { read_size }
+
+test "a size is shown in the unit that suits it" {
+  expect length_text(length_of("2", :foot), :metric) == "61 cm"
+  expect length_text(length_of("500", :micrometer), :metric) == "0.5 mm"
+  expect length_text(length_of("1,391,000", :kilometer), :metric) == "1.39 million km"
+  expect length_text(length_of("1e25", :meter), :metric) == "1.06 billion light-years"
+  expect length_text(length_of("1", :light_year), :metric) == "1 light-year"
+  expect length_text(length_of("60", :centimeter), :imperial) == "1.97 ft"
+  expect length_text(length_of("12,742", :kilometer), :imperial) == "7,920 mi"
+  expect length_text(length_of("1", :nanometer), :imperial) == "3.94 × 10⁻⁸ in"
+  expect length_text(length_of("1.7", :femtometer), :scientific) == "1.7 × 10⁻¹⁵ m"
+}
+
+test "rounding up carries into the next unit or the next word" {
+  expect length_text(length_of("999.6", :meter), :metric) == "1 km"
+  expect length_text(length_of("11.99", :inch), :imperial) == "1 ft"
+  expect length_text(length_of("999,600", :kilometer), :metric) == "1 million km"
+  expect length_text(length_of("9.996", :meter), :scientific) == "1 × 10¹ m"
+}
+
+test "a size just under a tenth of a light-year doesn't read as more than that" {
+  // A tenth of a light-year is 587.86 billion miles, so "588 billion mi" would pass it.
+  expect length_text(length_of("587.7e9", :mile), :imperial) == "0.1 light-years"
+}
 
 fn sized(size: Str, shape: Shape) -> Entry {
   Entry { name: "It", measure: read_size(size, :meter), shape, color: :red }
@@ -7,7 +32,7 @@ fn sized(size: Str, shape: Shape) -> Entry {
 
 fn rows(entries: [Entry], system: System = :imperial) -> List<Text> {
   notation = Notation(system).including(entries)
-  entries.map(listed => notation.text_with_typed(listed))
+  entries.map(listed => notation.size_in_row(numbered(1, listed)))
 }
 
 fn row(size: Str, shape: Shape = :person) -> Text { rows([sized(size, shape)])[0] }
@@ -52,12 +77,12 @@ test "no smaller thing reads as larger, and nothing changes without need" (
   })
 
   notation = Notation(:imperial).including(entries)
-  labels = entries.map(thing => notation.text(thing.measure.length(), thing.shape))
+  labels = entries.map(labeled => notation.size_on_label(numbered(1, labeled)))
   shown = labels.map(label => read_size(label, :meter).length())
   for i, (size, is_person) in sizes {
     for j, (other, _) in sizes { expect size >= other or shown[i].is_at_most(shown[j]) }
 
-    usual = size_text(entries[i].measure.length(), :imperial)
+    usual = length_text(entries[i].measure.length(), :imperial)
     expect labels[i] == model_label(size, is_person, usual, sizes)
   }
 }

@@ -37,7 +37,7 @@ fn text_of(thing: Thing) -> LabelText {
     name.push_char(letter)
   }
 
-  LabelText { name, size: units.size_of(thing) }
+  LabelText { name, size: units.notation.size_on_label(thing) }
 }
 
 // In a comparison, an excuse may take the place of the size.

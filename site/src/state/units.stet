@@ -1,10 +1,8 @@
 // The units that sizes are shown in. Nothing that orders or places a thing reads this.
 import json { Json }
 import storage
-import ../rules/length { Length }
 import ../rules/notation { Notation }
-import ../rules/thing { Thing }
-import ../rules/wording { System, size_text }
+import ../rules/systems { System }
 import ./classroom
 
 data Choice { system: System = :metric }
@@ -20,8 +18,3 @@ pub live notation = Notation(@system)
   .including(classroom.entries)
 
 pub fn choose(chosen: System) { @saved.set(Choice { system: chosen }) }
-
-// For a length that isn't a thing's own size.
-pub fn text(length: Length) -> Text { size_text(length, @system) }
-
-pub fn size_of(thing: Thing) -> Text { @notation.text(thing.length, thing.entry.shape) }

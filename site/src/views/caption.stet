@@ -51,11 +51,11 @@ view Picker(thing: Thing) {
 }
 
 pub view Heading(thing: Thing) {
+  live size = units.notation.size_on_label(thing)
+
   <hgroup>
     <h2>{thing.entry.name}</h2>
-    <p class="measure">
-      "{units.size_of(thing)} {if thing.entry.shape.is_tall() { "tall" } else { "across" }}"
-    </p>
+    <p class="measure">"{@size} {if thing.entry.shape.is_tall() { "tall" } else { "across" }}"</p>
   </hgroup>
 }
 

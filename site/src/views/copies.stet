@@ -1,6 +1,7 @@
 // Shows how many of one thing span the next, by laying them along it.
 import ../art/figures { Figure }
 import ../rules/difference { difference }
+import ../rules/notation { length_text }
 import ../rules/spanning { Patch, Row, least_copied }
 import ../state/scene { Laying }
 import ../state/units
@@ -45,7 +46,7 @@ pub view Copies(laying: Laying) {
         patch={patch}
         is_upright={@is_upright}
         reach={@whole_box.middle()}
-        size={units.text(length)}
+        size={length_text(length, units.system)}
       />
     </g>
   }

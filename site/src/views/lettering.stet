@@ -2,7 +2,8 @@
 import ../rules/amount { Amount }
 import ../rules/labels { label_top }
 import ../rules/length { Length, Measure }
-import ../rules/wording { round_down }
+import ../rules/notation { length_text }
+import ../rules/systems { round_down }
 import ../state/labeling
 import ../state/scene
 import ../state/units
@@ -42,7 +43,7 @@ pub view ScaleBar() {
 
   <g class="scale-bar" transform="translate({scene.viewport.width / 2.0 - 77.0} 14)">
     <rect width="154" height="46" rx="10"/>
-    <text x="77" y="20">{units.text(@length)}</text>
+    <text x="77" y="20">{length_text(@length, units.system)}</text>
     <path d="M{77.0 - @pixels / 2.0} 29v6h{@pixels}v-6"/>
   </g>
 }

@@ -109,7 +109,7 @@ view Row(line: Line, notation: Notation) {
     match line.fate {
       :new(entry) => {
         <Thumbnail shape={entry.shape} paint={entry.color}/>
-        <span><b>{entry.name}</b><small>{notation.text_with_typed(entry)}</small></span>
+        <span><b>{entry.name}</b><small>{notation.size_in_preview(entry)}</small></span>
       }
       :already_here(entry) => {
         <span class="sign"><Icon name={icons.check}/></span>

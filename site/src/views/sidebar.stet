@@ -106,11 +106,7 @@ fn reveal_row(id: Id) {
 
 view Row(thing: Thing) {
   live name = thing.entry.name
-  live size = if thing.is_addition() {
-    units.notation.text_with_typed(thing.entry)
-  } else {
-    units.size_of(thing)
-  }
+  live size = units.notation.size_in_row(thing)
 
   <li
     data-rung={classroom.ladder.rung_of(thing.id)}

@@ -1,6 +1,6 @@
 // The page's title, and the controls that apply to all of it.
 import icons { Icon }
-import ../rules/wording { System }
+import ../rules/systems { System }
 import ../state/guide
 import ../state/units
 import ./sharing { ShareButton }
