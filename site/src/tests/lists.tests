@@ -1,9 +1,9 @@
-// The two lists: removing a thing, the examples, and the row that's marked.
+// The two lists: removing a thing, and the row that's marked.
 import test_tabs { BrowserTab, css, open_tab, wait }
 import ../rules/examples { entry }
 import ./helpers/opening { open_still, open_with }
 import ./helpers/reading { caption_title, listed }
-import ./helpers/steps { add, compare_with }
+import ./helpers/steps { compare_with }
 
 with test_tabs
 
@@ -22,29 +22,6 @@ test "once everything is removed, it stays removed" {
   expect caption_title(tab) == "A grown-up"
   tab.reload()
   expect listed(tab).is_empty() and tab.has_text(css("aside"), "Nothing yet")
-}
-
-test "the spare examples stay out after a reload, and can't be searched for" {
-  tab = open_still()
-  tab.click("Whole ladder")
-  expect listed(tab).size == 70
-  tab.click("Examples only in empty stretches")
-  tab.reload()
-  tab.click("Whole ladder")
-  expect tab.is_checked("Examples only in empty stretches") and listed(tab).size == 54
-  tab.type("Stand it beside", "soccer")
-  expect tab.is_visible("Nothing on the ladder has that name.")
-}
-
-test "an example comes back to fill the stretch that a removed thing leaves" {
-  tab = open_still()
-  add(tab, "Field trip", "200", "kilometers")
-  tab.click("Whole ladder")
-  tab.click("Examples only in empty stretches")
-  expect caption_title(tab) == "Field trip"
-  expect listed(tab).join(", ").contains("An apple, A poodle, A car")
-  tab.click("Remove A poodle")
-  expect listed(tab).join(", ").contains("An apple, A soccer ball, A grown-up")
 }
 
 test "Undo doesn't erase what another tab has saved since" {

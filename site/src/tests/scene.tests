@@ -1,9 +1,9 @@
-// How things are drawn and labeled.
+// How things are drawn and labeled, and which examples stand among them.
 import test_tabs { BrowserTab, css }
 import ../rules/examples { bare_ladder }
 import ../rules/offers { offers }
 import ./helpers/opening { open_still }
-import ./helpers/reading { caption_title, drawn, drawn_ratio, expect_drawn_as, figure }
+import ./helpers/reading { caption_title, drawn, drawn_ratio, expect_drawn_as, figure, listed }
 import ./helpers/steps { add, compare_with, paste_people }
 
 with test_tabs
@@ -73,6 +73,29 @@ test "the scale bar is as long as it says" {
   expect tab.texts(css(".scale-bar text")) == ["20 cm"]
   bar = tab.bounding_box(css(".scale-bar path"))
   expect bar.width.is_near(drawn(tab, "A poodle").size * 20.0 / 75.0, 0.1)
+}
+
+test "the spare examples stay out after a reload, and can't be searched for" {
+  tab = open_still()
+  tab.click("Whole ladder")
+  expect listed(tab).size == 70
+  tab.click("Examples only in empty stretches")
+  tab.reload()
+  tab.click("Whole ladder")
+  expect tab.is_checked("Examples only in empty stretches") and listed(tab).size == 54
+  tab.type("Stand it beside", "soccer")
+  expect tab.is_visible("Nothing on the ladder has that name.")
+}
+
+test "an example comes back to fill the stretch that a removed thing leaves" {
+  tab = open_still()
+  add(tab, "Field trip", "200", "kilometers")
+  tab.click("Whole ladder")
+  tab.click("Examples only in empty stretches")
+  expect caption_title(tab) == "Field trip"
+  expect listed(tab).join(", ").contains("An apple, A poodle, A car")
+  tab.click("Remove A poodle")
+  expect listed(tab).join(", ").contains("An apple, A soccer ball, A grown-up")
 }
 
 test "a label cuts a long name short, and shorter on a phone, but the card has all of it" {
