@@ -26,11 +26,17 @@ pub fn Roster.rebuild(rows: [SavedRow], ranks: [(i32, i32)], next_number: i32?) 
     invariant is_permutation(roster.entries.values(), rows[..at].filter_map(done => done.entry))
 
     entry = row.entry else continue
+    spec before = roster.entries.values()
     if row.number is some(number) and not roster.entries.has(number) {
       roster.put(number, entry)
     } else {
       roster.add(entry)
     }
+
+    // These steps spare the proof a long search.
+    prove roster.entries.values() == before + [entry]
+    prove rows[..at + 1].filter_map(done => done.entry)
+      == rows[..at].filter_map(done => done.entry) + [entry]
   }
 
   roster
